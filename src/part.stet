@@ -1,0 +1,141 @@
+// One part of the vine: what it needs, how it grows, and what thinning does to it.
+import ./sugar { Sugar }
+
+// The main stem climbs the middle lane, and side shoots climb beside it.
+pub type Lane = left | middle | right
+
+// A height counts nodes from the ground.
+pub data Place { lane: Lane, height: Size }
+
+pub type Organ = leaf(Leaf) | shoot(Shoot) | cluster(Cluster) | removed
+
+// An age is in weeks.
+pub data Part { place: Place, organ: Organ, age: Size = 0, is_undecided: Bool = true }
+
+pub type Choice = keep | thin | pinch
+
+// ---- Leaves
+
+pub const full_leaf = 40
+const leaf_bud = 10
+const leaf_growth = 15
+const unfolding_weeks = 2
+const upkeep_percent = 30
+
+// An aging leaf comes up for a decision at this age, and then again after each interval.
+const old_age = 8
+const review_interval = 4
+
+// A leaf that goes short while it unfolds never reaches its `max_size`.
+pub data Leaf { size: Size = leaf_bud, max_size: Size = full_leaf }
+
+fn Leaf.need(self, age: Size) -> Sugar {
+  if age < unfolding_weeks { return min(leaf_growth, @max_size - @size) }
+  (@size * upkeep_percent).ceil_div(100)
+}
+
+// ---- Shoots
+
+// A shoot asks for one node's sugar a week, so a hungry one just grows more slowly.
+pub const node_cost = 40
+
+// The main stem is a shoot with no `max_nodes`.
+pub data Shoot { eaten: Sugar = 0, max_nodes: Size? }
+
+pub fn Shoot.nodes(self) -> Int { @eaten / node_cost }
+
+fn Shoot.need(self) -> Sugar {
+  max_nodes = @max_nodes else return node_cost
+  min(node_cost, max_nodes * node_cost - @eaten)
+}
+
+// ---- Clusters
+
+pub const full_tomato = 100
+pub const ripening_weeks = 7
+
+// The most that a tomato draws in a week. These add up to more than a full tomato, so one can catch
+// up after a mild shortage.
+table appetite(age: Size) -> Sugar {
+  0    => 4
+  1    => 7
+  2    => 13
+  3    => 23
+  4    => 32
+  5    => 28
+  6    => 18
+  else => 0
+}
+
+// A tomato's size is the sugar that it has drawn. The one nearest the stem comes first.
+pub data Cluster { tomatoes: List<Sugar> }
+
+pub fn Cluster.new(flowers: Size) -> Cluster { Cluster { tomatoes: List.filled(flowers, 0) } }
+
+// Tomatoes farther from the stem draw less strongly, so they're the first to end up small.
+fn Cluster.needs(self, age: Size) -> List<Sugar> {
+  List.filled_by(@tomatoes.size, position => {
+    strength_percent = 100 - 2 * position
+    min(appetite(age) * strength_percent / 100, full_tomato - @tomatoes[position])
+  })
+}
+
+fn Cluster.swell(edit self, age: Size, meal: Sugar) {
+  for position, share in sugar.share(meal, @needs(age)) { @tomatoes[position] += share }
+}
+
+// ---- Any part
+
+// The sugar that this part asks for this week.
+pub fn Part.need(self) -> Sugar {
+  match @organ {
+    :leaf(leaf) => leaf.need(@age)
+    :shoot(shoot) => shoot.need()
+    :cluster(cluster) => cluster.needs(@age).sum()
+    :removed => 0
+  }
+}
+
+// Lives through a week on `meal`, which is this part's need or less.
+pub fn Part.grow(edit self, meal: Sugar) {
+  match edit @organ {
+    :leaf(leaf) => if @age < unfolding_weeks { leaf.size += meal }
+    :shoot(shoot) => shoot.eaten += meal
+    :cluster(cluster) => cluster.swell(@age, meal)
+    :removed => return
+  }
+
+  @age += 1
+  @is_undecided = @organ is :leaf(_) and @age >= old_age and (@age - old_age) % review_interval == 0
+}
+
+// A cluster's last flower can only be pinched off, and a shoot can only be stopped while it's a
+// bud.
+pub fn Part.can_thin(self) -> Bool {
+  match @organ {
+    :leaf(leaf) => leaf.size > 1
+    :shoot(shoot) => shoot.nodes() == 0
+    :cluster(cluster) => cluster.tomatoes.size > 1
+    :removed => false
+  }
+}
+
+// A cluster is thinned one flower at a time, so it stays undecided until it's kept or pinched.
+pub fn Part.decide(edit self, choice: Choice) {
+  if choice is :thin and not @can_thin() { return }
+  @is_undecided = choice is :thin and @organ is :cluster(_)
+  match choice {
+    :keep => {}
+    :thin => @thin()
+    :pinch => @organ = :removed
+  }
+}
+
+fn Part.thin(edit self) {
+  match edit @organ {
+    :leaf(leaf) => leaf = Leaf { size: leaf.size / 2, max_size: leaf.max_size / 2 }
+    :shoot(shoot) => shoot.max_nodes = 1
+    :cluster(cluster) => _ = cluster.tomatoes.pop()
+    :removed => {}
+  }
+}

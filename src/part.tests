@@ -1,0 +1,86 @@
+fn new_part(take organ: Organ) -> Part { Part { place: Place { lane: :middle, height: 1 }, organ } }
+
+// Gives the part this percentage of its need each week, and returns what it drew.
+fn Part.live(edit self, weeks: Size, percent: Size) -> List<Int> {
+  var meals = List<Int>()
+  for _ in 0..weeks {
+    meal = @need() * percent / 100
+    @grow(meal)
+    meals.push(meal)
+  }
+
+  meals
+}
+
+fn Part.tomatoes(self) -> List<Sugar> {
+  :cluster(cluster) = @organ else panic("it isn't a cluster")
+  cluster.tomatoes
+}
+
+test "a tomato draws hardest four weeks after it flowers, and stops at full size" {
+  var flower = new_part(:cluster(Cluster.new(1)))
+  expect flower.live(7, 100) == [4, 7, 13, 23, 32, 21, 0]
+}
+
+test "every tomato of a well-fed cluster reaches full size in time" {
+  flowers = each(1..=7)
+  var cluster = new_part(:cluster(Cluster.new(flowers)))
+  _ = cluster.live(ripening_weeks, 100)
+  expect cluster.tomatoes() == List.filled(flowers, 100)
+}
+
+test "a mild shortage costs the tomatoes at the tip" {
+  var cluster = new_part(:cluster(Cluster.new(7)))
+  _ = cluster.live(6, 85)
+  _ = cluster.live(1, 100)
+  expect cluster.tomatoes()[0] == 100 and cluster.tomatoes()[6] < 100
+}
+
+test "all that a cluster draws ends up in its tomatoes" {
+  var cluster = new_part(:cluster(Cluster.new(each(1..=7))))
+  meals = cluster.live(ripening_weeks, each(0, 13, 50, 99))
+  expect cluster.tomatoes().sum() == meals.sum()
+}
+
+test "a leaf unfolds for two weeks, and then needs upkeep" {
+  var leaf = new_part(:leaf(Leaf {}))
+  expect leaf.live(4, 100) == [15, 15, 12, 12]
+}
+
+test "a leaf that went short stays small" {
+  var leaf = new_part(:leaf(Leaf {}))
+  _ = leaf.live(2, 40)
+  _ = leaf.live(3, 100)
+  expect leaf.organ == :leaf(Leaf { size: 22 })
+}
+
+test "a leaf comes up again at 8 weeks old, and every 4 after that" {
+  age = each(1..=17)
+  var leaf = new_part(:leaf(Leaf {}))
+  _ = leaf.live(age, 100)
+  expect leaf.is_undecided == [8, 12, 16].has(age)
+}
+
+test "a thinned leaf grows to half the size" {
+  var leaf = new_part(:leaf(Leaf {}))
+  leaf.decide(:thin)
+  expect not leaf.is_undecided
+  _ = leaf.live(3, 100)
+  expect leaf.organ == :leaf(Leaf { size: 20, max_size: 20 })
+}
+
+test "a thinned shoot stops at one node" {
+  var kept = new_part(:shoot(Shoot { max_nodes: 4 }))
+  var thinned = copy kept
+  thinned.decide(:thin)
+  expect kept.live(5, 100) == [40, 40, 40, 40, 0]
+  expect thinned.live(3, 100) == [40, 0, 0]
+}
+
+test "a cluster is thinned a flower at a time, down to one" {
+  var cluster = new_part(:cluster(Cluster.new(3)))
+  for flowers in [2, 1, 1] {
+    cluster.decide(:thin)
+    expect cluster.tomatoes().size == flowers and cluster.is_undecided
+  }
+}
