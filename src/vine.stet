@@ -1,0 +1,134 @@
+// The whole plant, and what happens to it in a week.
+import ./light
+import ./part { Choice, Cluster, Leaf, Part, Place, Shoot }
+import ./sugar { Ledger, Meal, Sugar }
+
+const seedling_nodes = 3
+
+// Each node of the main stem has a leaf. Every third has a side shoot, and the rest have clusters.
+const nodes_per_side_shoot = 3
+
+// A side shoot has one cluster, and a leaf at each of its other nodes.
+const side_shoot_nodes = 4
+const side_cluster_node = 3
+
+// A part keeps its position in `parts` for the whole season, even after it's removed.
+pub type Vine { pub readonly parts: List<Part>, pub readonly ledger: Ledger }
+  // A removed part never comes back.
+  claim every method { stay_removed(old @parts, @parts) }
+
+pub spec fn stay_removed(before: [Part], after: [Part]) -> Bool {
+  after.size >= before.size and every at in 0..before.size {
+    if before[at].organ is :removed { after[at].organ is :removed }
+  }
+}
+
+// What happened in a week. `made`, `needs` and the meal's shares have an entry for each part that
+// the vine began the week with. `picked` has the size of each tomato that ripened.
+pub data Report { made: List<Sugar>, needs: List<Sugar>, meal: Meal, picked: List<Sugar> }
+
+// A seedling has grown leaves below its top node, which is new.
+pub fn Vine.new() -> Vine {
+  stem = Shoot { eaten: seedling_nodes * part.node_cost, max_nodes: none }
+  ground = Place { lane: :middle, height: 0 }
+  var parts: List<Part> = [Part { place: ground, organ: :shoot(stem), is_undecided: false }]
+  for height in 1..seedling_nodes {
+    parts.push(Part {
+      place: Place { lane: :middle, height },
+      organ: :leaf(Leaf { size: part.full_leaf }),
+      age: seedling_nodes + 1 - height,
+      is_undecided: false,
+    })
+  }
+
+  Vine { parts: parts + buds_at(ground, seedling_nodes, 0), ledger: Ledger.new() }
+}
+
+// The new parts at this node of the shoot that starts at `base`.
+fn buds_at(base: Place, node: Size, flowers: Size) -> List<Part> {
+  claim every bud in result { bud.is_undecided }
+
+  place = Place { ..base, height: base.height + node }
+  leaf = Part { place, organ: :leaf(Leaf {}) }
+  cluster = Part { place, organ: :cluster(Cluster.new(flowers)) }
+  if base.lane is not :middle {
+    return if node == side_cluster_node { [cluster] } else { [leaf] }
+  }
+
+  if node % nodes_per_side_shoot != 0 { return [leaf, cluster] }
+
+  beside = Place { ..place, lane: if node % 2 == 0 { :left } else { :right } }
+  [leaf, Part { place: beside, organ: :shoot(Shoot { max_nodes: side_shoot_nodes }) }]
+}
+
+// The position of the next part to decide on. Clusters come last, since how many flowers the vine
+// can afford depends on the other decisions.
+pub fn Vine.question(self) -> Size? {
+  claim (result is none) == every each in @parts { not each.is_undecided }
+  claim if result is some(at) { at < @parts.size and @parts[at].is_undecided }
+
+  greenery = @parts.find_where(each => each.is_undecided and each.organ is not :cluster(_))
+  greenery else @parts.find_where(each => each.is_undecided)
+}
+
+// Answers the current question, if there is one.
+pub fn Vine.decide(edit self, choice: Choice) {
+  claim @ledger == old @ledger
+  claim if choice is :pinch and (old self).question() is some(at) { @parts[at].organ is :removed }
+
+  if @question() is some(at) { @parts[at].decide(choice) }
+}
+
+pub fn Vine.keep_the_rest(edit self) {
+  for edit each in @parts { each.is_undecided = false }
+}
+
+// `flowers` is the size of any cluster that appears this week.
+pub fn Vine.pass_week(edit self, sun: Size, flowers: Size) -> Report {
+  require @question() is none
+
+  // A removed part neither makes nor draws sugar.
+  claim every at, each in old @parts {
+    if each.organ is :removed { result.made[at] == 0 and result.meal.shares[at] == 0 }
+  }
+
+  // The parts share what there is by their needs.
+  claim result.needs == (old @parts).map(each => each.need())
+  claim sugar.is_fair(result.meal.shares, old @ledger.stored + result.made.sum(), result.needs)
+
+  // The ledger records just what the parts made and drew.
+  claim @ledger.made == old @ledger.made + result.made.sum()
+  claim @ledger.used == old @ledger.used + result.meal.shares.sum() + result.meal.to_roots
+
+  made = @parts.map(each => light.sugar_made(each, @parts, sun))
+  needs = @parts.map(each => each.need())
+  meal = @ledger.feed(made.sum(), needs)
+
+  var buds = List<Part>(), picked = List<Sugar>()
+  for at, share in meal.shares {
+    buds.append(grow(edit @parts[at], share, flowers))
+    picked.append(pick_if_ripe(edit @parts[at]))
+  }
+
+  @parts.append(buds)
+  Report { made, needs, meal, picked }
+}
+
+// Grows a part for a week, and returns any new parts that it puts out.
+fn grow(edit grower: Part, meal: Sugar, flowers: Size) -> List<Part> {
+  nodes_before = if grower.organ is :shoot(shoot) { shoot.nodes() } else { 0 }
+  grower.grow(meal)
+  if grower.organ is :shoot(shoot) and shoot.nodes() > nodes_before {
+    return buds_at(grower.place, shoot.nodes(), flowers)
+  }
+
+  []
+}
+
+// A cluster ripens on time whatever size its tomatoes are.
+fn pick_if_ripe(edit bearer: Part) -> List<Sugar> {
+  :cluster(cluster) = copy bearer.organ else return []
+  if bearer.age < part.ripening_weeks { return [] }
+  bearer.organ = :removed
+  cluster.tomatoes
+}

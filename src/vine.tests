@@ -1,0 +1,88 @@
+import random
+
+fn Vine.answer_all(edit self, choice: Choice) {
+  while @question() is not none { @decide(choice) }
+}
+
+fn Vine.grow_wild(edit self, weeks: Size, flowers: Size) -> List<Report> {
+  var reports = List<Report>()
+  for _ in 0..weeks {
+    @keep_the_rest()
+    reports.push(@pass_week(100, flowers))
+  }
+
+  reports
+}
+
+// The parts in a lane, from the oldest, as their initials and heights.
+fn Vine.sketch(self, lane: part.Lane) -> Text {
+  @parts
+    .filter(one => one.place.lane == lane)
+    .map(one => {
+      initial = match one.organ {
+        :leaf(_) => "L"
+        :shoot(_) => "S"
+        :cluster(_) => "C"
+        :removed => "x"
+      }
+
+      "{initial}{one.place.height}"
+    })
+    .join(" ")
+}
+
+test "a seedling asks about its new leaf, and then its side shoot" {
+  var vine = Vine.new()
+  vine.decide(:keep)
+  vine.decide(:pinch)
+  expect vine.question() is none
+  expect vine.sketch(:middle) == "S0 L1 L2 L3" and vine.sketch(:right) == "x3"
+}
+
+test "a well-fed vine adds a node a week to each shoot" {
+  var vine = Vine.new()
+  _ = vine.grow_wild(5, 2)
+  expect vine.sketch(:middle) == "S0 L1 L2 L3 L4 C4 L5 C5 L6 L7 C7 L8 C8"
+  expect vine.sketch(:right) == "S3 L4 L5 C6 L7"
+  expect vine.sketch(:left) == "S6 L7 L8"
+}
+
+test "a cluster is picked seven weeks after it appears" {
+  var vine = Vine.new()
+  picked = vine.grow_wild(8, 2).map(report => report.picked)
+  expect picked == [[], [], [], [], [], [], [], [100, 100]]
+  expect vine.sketch(:middle).contains("L4 x4")
+}
+
+test "in the dark, nothing grows" {
+  var vine = Vine.new()
+  vine.answer_all(:pinch)
+  for _ in 0..3 { expect vine.pass_week(0, 4).meal.shares.sum() == 0 }
+  expect vine.parts.size == Vine.new().parts.size
+}
+
+// The sugar that's built into a part, for those that don't burn any as upkeep.
+fn built_in(one: Part) -> Int? {
+  match one.organ {
+    :shoot(shoot) => shoot.eaten
+    :cluster(cluster) => cluster.tomatoes.sum()
+    :leaf(_) | :removed => none
+  }
+}
+
+test "whatever is chosen, parts grow by their shares and new ones are asked about" (seed: u32) {
+  var vine = Vine.new(), rng = random.new(seed)
+  choices: [Choice; 6] = [:keep, :keep, :keep, :thin, :thin, :pinch]
+  for _ in 0..26 {
+    while vine.question() is not none { vine.decide(choices[rng.below(6)]) }
+    before = vine.parts
+    report = vine.pass_week(rng.between(0, 120), rng.between(4, 7))
+    for at, was in before {
+      if built_in(was) is some(had) and built_in(vine.parts[at]) is some(has) {
+        expect has == had + report.meal.shares[at]
+      }
+    }
+
+    expect vine.parts[before.size..].all(bud => bud.is_undecided)
+  }
+}
