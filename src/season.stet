@@ -1,0 +1,83 @@
+// One game: the calendar, the weather, the vine and what it has earned.
+import random
+import ./market { Sale }
+import ./part { Choice }
+import ./vine { Report, Vine }
+
+pub const weeks = 26
+const midsummer_week = 14
+
+const min_flowers = 4
+const max_flowers = 7
+
+pub table Sky | sun_percent: Size {
+  sunny       | 120
+  fair        | 100
+  cloudy      | 80
+}
+
+const sky_odds: [Sky; 7] = [:sunny, :sunny, :fair, :fair, :fair, :cloudy, :cloudy]
+
+// What chance brings in a week. It doesn't depend on the player's choices, so two games with one
+// seed can be compared.
+data Luck { sky: Sky, flowers: Size }
+
+fn luck(seed: u32, week: Size) -> Luck {
+  var rng = random.stream(seed, week)
+  Luck { sky: sky_odds[rng.below(sky_odds.size)], flowers: rng.between(min_flowers, max_flowers) }
+}
+
+// The days lengthen from 60 in the first week to 100 at midsummer, and then shorten again.
+pub fn sun(week: Size, sky: Sky) -> Size {
+  require 1 <= week <= weeks
+
+  daylight = 100 - 40 * (week - midsummer_week).pow(2) / (midsummer_week - 1).pow(2)
+  daylight * sky.sun_percent / 100
+}
+
+pub data News { report: Report, sale: Sale }
+
+// `week` is the one that's about to pass, counting from 1.
+pub type Season {
+  pub readonly seed: u32,
+  pub readonly week: Size = 1,
+  pub readonly plant: Vine,
+  pub readonly takings: Sale = Sale {},
+  pub readonly last_week: News? = none,
+}
+  claim every method { vine.stay_removed(old @plant.parts, @plant.parts) }
+
+pub fn Season.new(seed: u32) -> Season { Season { seed, plant: Vine.new() } }
+
+pub fn Season.sky(self, week: Size) -> Sky { luck(@seed, week).sky }
+
+pub fn Season.is_over(self) -> Bool { @week > weeks }
+
+pub fn Season.decide(edit self, choice: Choice) { @plant.decide(choice) }
+
+pub fn Season.keep_the_rest(edit self) { @plant.keep_the_rest() }
+
+// Does nothing while a decision is waiting, or once the season is over.
+pub fn Season.pass_week(edit self) {
+  claim if old @week > weeks or (old @plant.parts).any(each => each.is_undecided) {
+    identical(self, old self)
+  } else {
+    @week == old @week + 1
+      and @last_week is some(news)
+      and @takings.cents
+        == old @takings.cents
+          + market.price(old @week) * news.report.picked.count(size => size >= part.full_tomato)
+  }
+
+  if @is_over() or @plant.question() is not none { return }
+
+  chance = luck(@seed, @week)
+  report = @plant.pass_week(sun(@week, chance.sky), chance.flowers)
+  sale = market.sell(report.picked, @week)
+  @takings.add(sale)
+  @last_week = News { report, sale }
+  @week += 1
+
+  // The last buds have no week left to grow in, so there's nothing to decide.
+  if @is_over() { @plant.keep_the_rest() }
+}

@@ -1,0 +1,43 @@
+fn Season.grow_wild(edit self, count: Size) {
+  for _ in 0..count {
+    @keep_the_rest()
+    @pass_week()
+  }
+}
+
+test "the sun follows the calendar and the sky" {
+  expect [1, 14, 26].map(week => sun(week, :fair)) == [60, 100, 66]
+  expect Sky.all.map(sky => sun(14, sky)) == [120, 100, 80]
+}
+
+test "a week waits for its decisions" {
+  var game = Season.new(1)
+  game.decide(:keep)
+  game.pass_week()
+  expect game.week == 1
+  game.decide(:keep)
+  game.pass_week()
+  expect game.week == 2
+}
+
+test "the season ends after 26 weeks, with nothing left to decide" {
+  var game = Season.new(1)
+  game.grow_wild(25)
+  expect not game.is_over()
+  game.grow_wild(1)
+  expect game.is_over() and game.plant.question() is none
+  finished = game
+  game.grow_wild(1)
+  expect game == finished
+}
+
+test "every sky and every size of cluster turns up" {
+  draws = List.filled_by(200, week => luck(7, week))
+  expect Set.of(draws.map(draw => draw.flowers)).keys().sorted() == [4, 5, 6, 7]
+  expect Sky.all.all(sky => draws.any(draw => draw.sky == sky))
+}
+
+test "different seeds bring different luck" {
+  expect List.filled_by(weeks, week => luck(1, week))
+    != List.filled_by(weeks, week => luck(2, week))
+}
