@@ -53,6 +53,7 @@ fn Shoot.need(self) -> Sugar {
 
 pub const full_tomato = 100
 pub const ripening_weeks = 7
+pub const hungriest_age = 4
 
 // The most that a tomato draws in a week. These add up to more than a full tomato, so one can catch
 // up after a mild shortage.
@@ -66,6 +67,8 @@ table appetite(age: Size) -> Sugar {
   6    => 18
   else => 0
 }
+
+claim every age: Size { appetite(age) <= appetite(hungriest_age) }
 
 // A tomato's size is the sugar that it has drawn. The one nearest the stem comes first.
 pub data Cluster { tomatoes: List<Sugar> }

@@ -9,7 +9,7 @@ const seedling_nodes = 3
 const nodes_per_side_shoot = 3
 
 // A side shoot has one cluster, and a leaf at each of its other nodes.
-const side_shoot_nodes = 4
+pub const side_shoot_nodes = 4
 const side_cluster_node = 3
 
 // A part keeps its position in `parts` for the whole season, even after it's removed.

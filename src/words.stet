@@ -1,0 +1,109 @@
+// What the screen says about the vine.
+import ./light
+import ./market
+import ./part { Cluster, Part }
+import ./season { Season }
+import ./sugar { Ledger }
+import ./vine
+
+// A decision as it's put to the player. Each choice's text follows its verb.
+pub data Question { title: Text, facts: Text, keep: Text, thin: Text, pinch: Text }
+
+pub fn question(game: Season, subject: Part) -> Question {
+  match subject.organ {
+    :leaf(_) => Question {
+      title: if subject.age == 0 { "A new leaf" } else { "An aging leaf" },
+      facts: leaf_facts(game, subject),
+      keep: "it whole",
+      thin: "it to half its size",
+      pinch: "it off",
+    }
+    :shoot(_) => Question {
+      title: "A side shoot",
+      facts: "It needs {part.node_cost} sugar a week for {vine.side_shoot_nodes} weeks. "
+        + "Its leaves reach the light beside the main stem.",
+      keep: "for {vine.side_shoot_nodes - 1} leaves and a cluster",
+      thin: "it to 1 leaf, in 1 week",
+      pinch: "it off",
+    }
+    :cluster(cluster) => cluster_question(cluster, game.week)
+    :removed => panic("a removed part never comes up for a decision")
+  }
+}
+
+fn leaf_facts(game: Season, leaf: Part) -> Text {
+  parts = game.plant.parts
+  lit = light.percent_at(parts, leaf.place)
+  if leaf.age == 0 {
+    below = parts.count(other => other.organ is :leaf(_) and other.place.height < leaf.place.height)
+    return "It gets {lit}% of the light, and will shade {below.with_noun("leaf", "leaves")} below. "
+      + "It needs {leaf.need()} sugar a week while it unfolds."
+  }
+
+  made = light.sugar_made(leaf, parts, season.sun(game.week, game.sky(game.week)))
+  "It's {leaf.age} weeks old, and gets {lit}% of the light. "
+    + "This week it makes {made} sugar and needs {leaf.need()}."
+}
+
+fn cluster_question(cluster: Cluster, week: Size) -> Question {
+  flowers = cluster.tomatoes.size
+  ripe_week = week + part.ripening_weeks - 1
+  facts = if ripe_week > season.weeks {
+    "It can't ripen before the season ends, but it would still draw sugar."
+  } else {
+    "It draws hardest in week {week + part.hungriest_age}, and ripens in week {ripe_week}, "
+      + "when a full-size tomato fetches {dollars(market.price(ripe_week))}."
+  }
+
+  Question {
+    title: "A cluster of {flowers.with_noun("flower", "flowers")}",
+    facts,
+    keep: "{flowers}, for {flowers * part.full_tomato} sugar in all",
+    thin: "to {flowers - 1}",
+    pinch: "off the whole cluster",
+  }
+}
+
+expect cluster_question(Cluster.new(4), 20).facts.contains("ripens in week 26")
+expect cluster_question(Cluster.new(4), 21).facts.contains("can't ripen")
+
+pub fn next_harvest(game: Season) -> Text {
+  clusters = game.plant.parts.filter(each => each.organ is :cluster(_))
+  if clusters.max_by(each => each.age) is some(oldest) and oldest.organ is :cluster(cluster) {
+    ripe_week = game.week + part.ripening_weeks - 1 - oldest.age
+    sizes = cluster.tomatoes.map(size => "{100 * size / part.full_tomato}%").join(", ")
+    if ripe_week <= season.weeks {
+      return "The next cluster ripens in week {ripe_week}. So far it's at {sizes} of full size."
+    }
+  }
+
+  "No tomatoes are on the way."
+}
+
+pub fn news(game: Season) -> Text {
+  last_week = game.last_week else return "The seedling is planted."
+  report = last_week.report
+  (drawn, needed) = (report.meal.shares.sum(), report.needs.sum())
+  var line = "Week {game.week - 1}: "
+    + if drawn < needed {
+      "only {100 * drawn / needed}% of needs met."
+    } else if report.meal.to_roots > 0 {
+      "{report.meal.to_roots} spare sugar went to the roots."
+    } else {
+      "enough sugar for all."
+    }
+
+  sale = last_week.sale
+  if sale.sold > 0 { line.add(" Sold {sale.sold} for {dollars(sale.cents)}.") }
+  if sale.too_small > 0 { line.add(" {sale.too_small} too small.") }
+  line
+}
+
+pub fn accounts(ledger: Ledger) -> Text {
+  "Sugar: {ledger.made.with_commas()} made = {ledger.used.with_commas()} used + "
+    + "{ledger.stored} stored (room for {sugar.store_capacity})"
+}
+
+pub fn dollars(cents: Size) -> Text { "${cents / 100}.{(cents % 100).zero_pad(2)}" }
+
+expect [0, 5, 1240].map(cents => dollars(cents)) == ["$0.00", "$0.05", "$12.40"]
