@@ -3,8 +3,11 @@ import extra/term_ui as ui
 import extra/tui { Run, Style }
 import ./app { App }
 import ./part { Choice, Part }
+import ./picture
 import ./season { Season }
 import ./words
+
+const card_width = 39
 
 const key_style = Style { color: :cyan, bold: true }
 
@@ -17,13 +20,10 @@ table key_for(choice: Choice) -> Char {
 // This runs again after every key, so it changes the state only inside a handler.
 pub fn show(edit state: App) {
   heading(state.game)
-  if state.game.is_over() {
-    result_card(edit state)
-  } else if state.game.plant.question() is some(at) {
-    question_card(edit state, state.game.plant.parts[at])
-  } else {
-    ready_card(edit state)
-  }
+  ui.row(height: :fill, () => {
+    ui.canvas((edit frame) => picture.draw(edit frame, state.game.plant))
+    ui.column(width: :fixed(card_width), () => current_card(edit state))
+  })
 
   ui.label(words.news(state.game))
   ui.label(words.accounts(state.game.plant.ledger), style: Style { dim: true })
@@ -42,6 +42,16 @@ fn heading(game: Season) {
     ui.label("{game.takings.sold} sold")
     ui.label(words.dollars(game.takings.cents), style: Style { bold: true })
   })
+}
+
+fn current_card(edit state: App) {
+  if state.game.is_over() {
+    result_card(edit state)
+  } else if state.game.plant.question() is some(at) {
+    question_card(edit state, state.game.plant.parts[at])
+  } else {
+    ready_card(edit state)
+  }
 }
 
 fn card(title: Str, children: fn()) { ui.panel(title, height: :fill, padding: (1, 0), children) }

@@ -1,0 +1,45 @@
+import ./season { Season }
+
+fn drawn(plant: Vine, columns: Size, rows: Size) -> Text {
+  var frame = Frame.new((columns, rows))
+  draw(edit frame, plant)
+  frame.text()
+}
+
+// The vine at each decision of a season in which everything is kept.
+fn wild_vines() -> List<Vine> {
+  var game = Season.new(3), vines = List<Vine>()
+  while not game.is_over() {
+    if game.plant.question() is not none { vines.push(game.plant) }
+    game.decide(:keep)
+    game.pass_week()
+  }
+
+  vines
+}
+
+test "the part that's being decided is always in view" {
+  for plant in wild_vines() {
+    screen = drawn(plant, width, 20)
+    expect screen.count("►") + screen.count("◄") == 1
+  }
+}
+
+test "every flower and tomato is drawn, and none hides another" {
+  for plant in wild_vines() {
+    screen = drawn(plant, width, 80)
+    borne =
+      plant.parts.sum(one => if one.organ is :cluster(cluster) { cluster.tomatoes.size } else { 0 })
+    expect screen.count("✿") + screen.count("•") + screen.count("●") == borne
+  }
+}
+
+test "a kept, a thinned and a pinched leaf look different" {
+  screens = part.Choice.all.map(choice => {
+    var plant = Vine.new()
+    plant.decide(choice)
+    drawn(plant, width, 20)
+  })
+
+  expect Set.of(screens).size == 3
+}
