@@ -2,6 +2,8 @@
 import extra/term_ui as ui
 import extra/tui { Run, Style }
 import ./app { App }
+import ./chart
+import ./outlook
 import ./part { Choice, Part }
 import ./picture
 import ./season { Season }
@@ -22,7 +24,10 @@ pub fn show(edit state: App) {
   heading(state.game)
   ui.row(height: :fill, () => {
     ui.canvas((edit frame) => picture.draw(edit frame, state.game.plant))
-    ui.column(width: :fixed(card_width), () => current_card(edit state))
+    ui.column(width: :fixed(card_width), () => {
+      current_card(edit state)
+      if not state.game.is_over() { chart.show(outlook.forecasts(state.game)) }
+    })
   })
 
   ui.label(words.news(state.game))
@@ -32,11 +37,9 @@ pub fn show(edit state: App) {
 }
 
 fn heading(game: Season) {
-  ui.row(gap: 3, padding: (1, 0), style: Style { reverse: true }, () => {
+  ui.row(gap: 2, padding: (1, 0), style: Style { reverse: true }, () => {
     ui.label("Pinch It or Keep It", style: Style { bold: true })
-    if not game.is_over() {
-      ui.label("Week {game.week} of {season.weeks}, {game.sky(game.week).name}")
-    }
+    if not game.is_over() { ui.label(words.calendar(game)) }
 
     ui.spacer()
     ui.label("{game.takings.sold} sold")

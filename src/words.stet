@@ -80,6 +80,11 @@ pub fn next_harvest(game: Season) -> Text {
   "No tomatoes are on the way."
 }
 
+pub fn calendar(game: Season) -> Text {
+  today = "Week {game.week} of {season.weeks}: {game.sky(game.week).name}"
+  if game.week == season.weeks { today } else { "{today}, then {game.sky(game.week + 1).name}" }
+}
+
 pub fn news(game: Season) -> Text {
   last_week = game.last_week else return "The seedling is planted."
   report = last_week.report

@@ -1,0 +1,80 @@
+// Shows the outlook as a bar for each week.
+import extra/term_ui as ui
+import extra/tui { Run, Style }
+import ./market { Sale }
+import ./outlook { Forecast }
+import ./part
+
+const bar_width = 19
+
+// The heading, the legend and the border.
+const other_rows = 4
+
+table Band | glyph: Str | style: Style {
+  this     | "▓"        | Style { color: :cyan }
+  others   | "■"        | Style { color: :green }
+  short    | "×"        | Style { color: :red }
+  spare    | "·"        | Style { dim: true }
+}
+
+fn Band.run(self, cells: Size) -> Run { Run { text: @glyph.repeat(cells), style: @style } }
+
+pub fn show(weeks: [Forecast]) {
+  ui.panel("Outlook", height: :fixed(part.ripening_weeks + other_rows), padding: (1, 0), () => {
+    ui.label("wk {"sugar needed".pad_end(bar_width)} spare   sold", style: Style { dim: true })
+    if weeks.map(ahead => max(ahead.supply, ahead.need)).max() is some(scale) {
+      for ahead in weeks { ui.styled_text(row(ahead, scale), wraps: false) }
+    }
+
+    ui.spacer()
+    ui.styled_text(legend(), wraps: false)
+  })
+}
+
+fn legend() -> List<Run> {
+  var runs = List<Run>()
+  for band in Band.all {
+    runs.extend([band.run(1), Run { text: " {band.name} ", style: Style { dim: true } }])
+  }
+
+  runs
+}
+
+// `scale` is the sugar that fills a bar. It isn't 0, since the main stem always needs some.
+fn row(ahead: Forecast, scale: Int) -> List<Run> {
+  met = min(ahead.need, ahead.supply)
+  band_ends: [(Band, Int); 4] = [
+    (:this, min(ahead.subject_need, met)),
+    (:others, met),
+    (:short, ahead.need),
+    (:spare, max(ahead.need, ahead.supply)),
+  ]
+
+  var runs: List<Run> = [Run { text: "{ahead.week} ".pad_start(3) }], drawn = 0
+  for (band, end) in band_ends {
+    cells = (end * bar_width).ceil_div(scale)
+    runs.push(band.run(cells - drawn))
+    drawn = cells
+  }
+
+  spare = ahead.supply - ahead.need
+  figure = "{spare}".pad_start(bar_width - drawn + 6)
+  runs + [Run { text: figure, style: warning_if(spare < 0) }, harvest(ahead.sale)]
+}
+
+fn harvest(sale: Sale) -> Run {
+  picked = sale.sold + sale.too_small
+  text = if picked == 0 { "" } else { "{sale.sold}/{picked}" }
+  Run { text: text.pad_start(7), style: warning_if(sale.too_small > 0) }
+}
+
+fn warning_if(is_bad: Bool) -> Style {
+  Style { color: if is_bad { :red } else { :usual } }
+}
+
+test "a bar shows the spare sugar, or the shortfall" {
+  easy = Forecast { week: 9, supply: 150, need: 100, subject_need: 20, sale: Sale {} }
+  lean = Forecast { ..easy, week: 10, need: 190, sale: Sale { sold: 3, too_small: 2 } }
+  expect [easy, lean].map(ahead => row(ahead, 190).map(run => run.text).join(""))
+    == [" 9 ▓▓■■■■■■■■·····        50       ", "10 ▓▓■■■■■■■■■■■■■××××   -40    3/5"]
+}

@@ -1,0 +1,46 @@
+// Looks ahead by growing a copy of the vine. The copy keeps everything that the vine has now, and
+// the leaves to come, but no later shoots or flowers.
+import ./market { Sale }
+import ./part
+import ./season { Season, Sky }
+import ./sugar { Sugar }
+import ./vine { Vine }
+
+// The weather is known for this week and the next.
+const known_weeks = 2
+
+// `supply` includes the store. `subject_need` is the part of `need` that comes from the part that's
+// being decided.
+pub data Forecast { week: Size, supply: Sugar, need: Sugar, subject_need: Sugar, sale: Sale }
+
+// Runs until today's flowers ripen, or the season ends.
+pub fn forecasts(game: Season) -> List<Forecast> {
+  subject = game.plant.question()
+  var plant = copy game.plant, weeks = List<Forecast>()
+  plant.keep_the_rest()
+  for week in game.week..min(game.week + part.ripening_weeks, season.weeks + 1) {
+    stored = plant.ledger.stored
+    report = plant.pass_week(season.sun(week, expected_sky(game, week)), flowers: 0)
+    weeks.push(Forecast {
+      week,
+      supply: stored + report.made.sum(),
+      need: report.needs.sum(),
+      subject_need: if subject is some(at) { report.needs[at] } else { 0 },
+      sale: market.sell(report.picked, week),
+    })
+
+    keep_only_leaves(edit plant)
+  }
+
+  weeks
+}
+
+fn expected_sky(game: Season, week: Size) -> Sky {
+  if week < game.week + known_weeks { game.sky(week) } else { :fair }
+}
+
+fn keep_only_leaves(edit plant: Vine) {
+  while plant.question() is some(at) {
+    plant.decide(if plant.parts[at].organ is :leaf(_) { :keep } else { :pinch })
+  }
+}

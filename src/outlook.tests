@@ -1,0 +1,45 @@
+fn wild_until(seed: u32, week: Size) -> Season {
+  var game = Season.new(seed)
+  while game.week < week {
+    game.keep_the_rest()
+    game.pass_week()
+  }
+
+  game
+}
+
+test "it covers seven weeks, and stops with the season" {
+  expect forecasts(wild_until(1, 1)).map(ahead => ahead.week) == [1, 2, 3, 4, 5, 6, 7]
+  expect forecasts(wild_until(1, 25)).map(ahead => ahead.week) == [25, 26]
+  expect forecasts(wild_until(1, 27)).is_empty()
+}
+
+test "the first two weeks come true for a player who does as it assumes" {
+  var game = wild_until(each(1, 2, 3), each(1, 8, 14, 25))
+  predicted = forecasts(game)
+  game.keep_the_rest()
+  for ahead in predicted[..2] {
+    stored = game.plant.ledger.stored
+    game.pass_week()
+    news = game.last_week else panic("a week has passed")
+    expect ahead.supply == stored + news.report.made.sum()
+    expect ahead.need == news.report.needs.sum() and ahead.sale == news.sale
+    while game.plant.question() is some(at) {
+      game.decide(if game.plant.parts[at].organ is :leaf(_) { :keep } else { :pinch })
+    }
+  }
+}
+
+test "it shows today's flowers drawing hardest four weeks from now" {
+  var game = Season.new(1)
+  game.decide(:keep)
+  game.decide(:pinch)
+  game.pass_week()
+  game.decide(:keep)
+  expect game.plant.question() is some(at) and game.plant.parts[at].organ is :cluster(_)
+  expect forecasts(game).max_by(ahead => ahead.subject_need)?.week == 6
+}
+
+test "it doesn't give away later weather" {
+  expect expected_sky(Season.new(each(1, 2, 3)), each(3..=7)) == :fair
+}
