@@ -112,6 +112,9 @@ pub fn Part.grow(edit self, meal: Sugar) {
   @is_undecided = @organ is :leaf(_) and @age >= old_age and (@age - old_age) % review_interval == 0
 }
 
+// The week in which this cluster will be picked, given the one that's about to pass.
+pub fn Part.ripe_week(self, week: Size) -> Int { week + ripening_weeks - 1 - @age }
+
 // A cluster's last flower can only be pinched off, and a shoot can only be stopped while it's a
 // bud.
 pub fn Part.can_thin(self) -> Bool {

@@ -3,6 +3,7 @@ import extra/term_ui as ui
 import extra/tui { Run, Style }
 import ./app { App }
 import ./chart
+import ./market { Sale }
 import ./outlook
 import ./part { Choice, Part }
 import ./picture
@@ -94,12 +95,23 @@ fn ready_card(edit state: App) {
 fn result_card(edit state: App) {
   takings = state.game.takings
   card("The season is over", () => {
-    ui.label("You earned {words.dollars(takings.cents)}.", style: Style { bold: true })
-    ui.label("{takings.sold} sold, and {takings.too_small} too small.")
-    ui.label("The seed was {state.game.seed}.")
+    ui.label(words.verdict(takings.cents - state.next_door.cents), style: key_style)
+    crop("You earned", takings)
+    ui.text("●".repeat(takings.sold), style: Style { color: :red })
+    crop("Your neighbor earned", state.next_door)
+    crop("An untended vine earned", state.untended)
     ui.spacer()
+    ui.label("The seed was {state.game.seed}.", style: Style { dim: true })
+    key_line("r", "replay this season")
     key_line("n", "plant a new vine")
   })
 
-  if ui.is_pressed(:char('n')) { state.start_next_season() }
+  if ui.is_pressed(:char('n')) { state = App.new(state.game.seed +% 1) }
+  if ui.is_pressed(:char('r')) { state = App.new(state.game.seed) }
+}
+
+fn crop(who_earned: Str, takings: Sale) {
+  ui.label("")
+  ui.label("{who_earned} {words.dollars(takings.cents)}", style: Style { bold: true })
+  ui.label("{takings.sold} sold, {takings.too_small} too small")
 }

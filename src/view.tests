@@ -6,7 +6,7 @@ fn render(edit session: ui.Session, edit state: App) -> Text {
 
 // Returns the text on the screen after these keys are typed.
 fn screen_after(keys: Str) -> Text {
-  var state = App { game: Season.new(1) }, session = ui.Session.new((80, 24))
+  var state = App.new(1), session = ui.Session.new((80, 24))
   session.send_keys(keys)
   render(edit session, edit state)
 }
@@ -40,12 +40,23 @@ test "n plants a new vine only once the season is over" {
   expect screen_after(wild(26) + "n").contains("Week 1 of 26")
 }
 
+test "the result compares the crop with others grown in the same weather" {
+  screen = screen_after(wild(26))
+  expect screen.contains("You earned $0.00") and screen.contains("An untended vine earned $0.00")
+  expect screen.contains("Your neighbor earned $31.68") and screen.contains("always next year")
+}
+
+test "r replays the same season, and n doesn't" {
+  expect screen_after(wild(26) + "r" + wild(26)) == screen_after(wild(26))
+  expect screen_after(wild(26) + "n" + wild(26)).contains("The seed was 2.")
+}
+
 test "a vine that's pinched bare still sees the season out" {
   expect screen_after("pppppp ".repeat(26)).contains("You earned $0.00")
 }
 
 test "nothing is cut off at 80 by 24, all season long" {
-  var state = App { game: Season.new(1) }, session = ui.Session.new((80, 24))
+  var state = App.new(1), session = ui.Session.new((80, 24))
   week_keys = each("kkkkkkkk\r ", "tttttttt\r ", "ktkpkttk\r ")
   for key in week_keys.repeat(season.weeks).chars {
     session.send_keys("{key}")

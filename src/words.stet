@@ -26,7 +26,7 @@ pub fn question(game: Season, subject: Part) -> Question {
       thin: "it to 1 leaf, in 1 week",
       pinch: "it off",
     }
-    :cluster(cluster) => cluster_question(cluster, game.week)
+    :cluster(cluster) => cluster_question(cluster, game.week, subject.ripe_week(game.week))
     :removed => panic("a removed part never comes up for a decision")
   }
 }
@@ -45,9 +45,8 @@ fn leaf_facts(game: Season, leaf: Part) -> Text {
     + "This week it makes {made} sugar and needs {leaf.need()}."
 }
 
-fn cluster_question(cluster: Cluster, week: Size) -> Question {
+fn cluster_question(cluster: Cluster, week: Size, ripe_week: Size) -> Question {
   flowers = cluster.tomatoes.size
-  ripe_week = week + part.ripening_weeks - 1
   facts = if ripe_week > season.weeks {
     "It can't ripen before the season ends, but it would still draw sugar."
   } else {
@@ -64,13 +63,13 @@ fn cluster_question(cluster: Cluster, week: Size) -> Question {
   }
 }
 
-expect cluster_question(Cluster.new(4), 20).facts.contains("ripens in week 26")
-expect cluster_question(Cluster.new(4), 21).facts.contains("can't ripen")
+expect cluster_question(Cluster.new(4), 20, 26).facts.contains("ripens in week 26")
+expect cluster_question(Cluster.new(4), 21, 27).facts.contains("can't ripen")
 
 pub fn next_harvest(game: Season) -> Text {
   clusters = game.plant.parts.filter(each => each.organ is :cluster(_))
   if clusters.max_by(each => each.age) is some(oldest) and oldest.organ is :cluster(cluster) {
-    ripe_week = game.week + part.ripening_weeks - 1 - oldest.age
+    ripe_week = oldest.ripe_week(game.week)
     sizes = cluster.tomatoes.map(size => "{100 * size / part.full_tomato}%").join(", ")
     if ripe_week <= season.weeks {
       return "The next cluster ripens in week {ripe_week}. So far it's at {sizes} of full size."
@@ -107,6 +106,15 @@ pub fn news(game: Season) -> Text {
 pub fn accounts(ledger: Ledger) -> Text {
   "Sugar: {ledger.made.with_commas()} made = {ledger.used.with_commas()} used + "
     + "{ledger.stored} stored (room for {sugar.store_capacity})"
+}
+
+// `lead` is how many cents the player is ahead of the neighbor.
+pub table verdict(lead: Int) -> Str {
+  600..     => "First prize at the show!"
+  1..=599   => "Your neighbor asks for your secret."
+  0         => "A dead heat with your neighbor."
+  -600..=-1 => "A fine crop, and a close second."
+  else      => "There's always next year."
 }
 
 pub fn dollars(cents: Size) -> Text { "${cents / 100}.{(cents % 100).zero_pad(2)}" }

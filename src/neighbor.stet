@@ -1,0 +1,35 @@
+// The grower next door, who has the same weather and goes by rules of thumb. Their takings are the
+// score to beat.
+import ./market { Sale }
+import ./part { Choice, Part }
+import ./season { Season }
+
+const flowers_per_cluster = 3
+const last_week_for_shoots = 15
+
+pub fn takings(seed: u32) -> Sale {
+  play(seed, (game, subject) => rule_of_thumb(subject, game.week))
+}
+
+// What the vine earns if nobody prunes it.
+pub fn untended_takings(seed: u32) -> Sale { play(seed, (_, _) => :keep) }
+
+fn play(seed: u32, choose: fn(Season, Part) -> Choice) -> Sale {
+  var game = Season.new(seed)
+  while not game.is_over() {
+    while game.plant.question() is some(at) { game.decide(choose(game, game.plant.parts[at])) }
+    game.pass_week()
+  }
+
+  game.takings
+}
+
+fn rule_of_thumb(subject: Part, week: Size) -> Choice {
+  match subject.organ {
+    :leaf(_) if subject.age > 0 => :pinch
+    :shoot(_) if week > last_week_for_shoots => :pinch
+    :cluster(_) if subject.ripe_week(week) > season.weeks => :pinch
+    :cluster(cluster) if cluster.tomatoes.size > flowers_per_cluster => :thin
+    else => :keep
+  }
+}
