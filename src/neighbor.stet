@@ -4,7 +4,7 @@ import ./market { Sale }
 import ./part { Choice, Part }
 import ./season { Season }
 
-const flowers_per_cluster = 3
+pub const flowers_per_cluster = 3
 const last_week_for_shoots = 15
 
 pub fn takings(seed: u32) -> Sale {
@@ -24,7 +24,7 @@ fn play(seed: u32, choose: fn(Season, Part) -> Choice) -> Sale {
   game.takings
 }
 
-fn rule_of_thumb(subject: Part, week: Size) -> Choice {
+pub fn rule_of_thumb(subject: Part, week: Size) -> Choice {
   match subject.organ {
     :leaf(_) if subject.age > 0 => :pinch
     :shoot(_) if week > last_week_for_shoots => :pinch

@@ -1,4 +1,5 @@
 // These check that the game is still worth playing after its numbers are changed.
+import ./outlook
 
 test "rules of thumb bring in a good crop, and neglect doesn't" {
   var all_tended = Sale {}, all_untended = Sale {}
@@ -11,4 +12,20 @@ test "rules of thumb bring in a good crop, and neglect doesn't" {
   }
 
   expect all_untended.cents < all_tended.cents / 4
+}
+
+// Thins each cluster until the outlook shows no small tomatoes.
+fn by_the_outlook(game: Season, subject: Part) -> Choice {
+  if subject.organ is not :cluster(_) or subject.ripe_week(game.week) > season.weeks {
+    return rule_of_thumb(subject, game.week)
+  }
+
+  is_overloaded = outlook.forecasts(game).any(ahead => ahead.sale.too_small > 0)
+  if is_overloaded and subject.can_thin() { :thin } else { :keep }
+}
+
+test "a player who goes by the outlook earns more than the neighbor, over ten seasons" {
+  seeds = List.filled_by(10, seed => u32(seed))
+  expect seeds.sum(seed => play(seed, by_the_outlook).cents)
+    > seeds.sum(seed => takings(seed).cents)
 }

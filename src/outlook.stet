@@ -1,6 +1,8 @@
 // Looks ahead by growing a copy of the vine. The copy keeps everything that the vine has now, and
-// the leaves to come, but no later shoots or flowers.
+// is then tended as the neighbor would. Leaving out the flowers to come would promise sugar that
+// they'll need, and so lead the player to keep too many.
 import ./market { Sale }
+import ./neighbor
 import ./part
 import ./season { Season, Sky }
 import ./sugar { Sugar }
@@ -20,7 +22,8 @@ pub fn forecasts(game: Season) -> List<Forecast> {
   plant.keep_the_rest()
   for week in game.week..min(game.week + part.ripening_weeks, season.weeks + 1) {
     stored = plant.ledger.stored
-    report = plant.pass_week(season.sun(week, expected_sky(game, week)), flowers: 0)
+    report =
+      plant.pass_week(season.sun(week, expected_sky(game, week)), neighbor.flowers_per_cluster)
     weeks.push(Forecast {
       week,
       supply: stored + report.made.sum(),
@@ -29,7 +32,9 @@ pub fn forecasts(game: Season) -> List<Forecast> {
       sale: market.sell(report.picked, week),
     })
 
-    keep_only_leaves(edit plant)
+    while plant.question() is some(at) {
+      plant.decide(neighbor.rule_of_thumb(plant.parts[at], week + 1))
+    }
   }
 
   weeks
@@ -37,10 +42,4 @@ pub fn forecasts(game: Season) -> List<Forecast> {
 
 fn expected_sky(game: Season, week: Size) -> Sky {
   if week < game.week + known_weeks { game.sky(week) } else { :fair }
-}
-
-fn keep_only_leaves(edit plant: Vine) {
-  while plant.question() is some(at) {
-    plant.decide(if plant.parts[at].organ is :leaf(_) { :keep } else { :pinch })
-  }
 }

@@ -25,7 +25,7 @@ test "the first two weeks come true for a player who does as it assumes" {
     expect ahead.supply == stored + news.report.made.sum()
     expect ahead.need == news.report.needs.sum() and ahead.sale == news.sale
     while game.plant.question() is some(at) {
-      game.decide(if game.plant.parts[at].organ is :leaf(_) { :keep } else { :pinch })
+      game.decide(neighbor.rule_of_thumb(game.plant.parts[at], game.week))
     }
   }
 }
