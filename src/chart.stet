@@ -7,8 +7,8 @@ import ./part
 
 const bar_width = 19
 
-// The heading, the legend and the border.
-const other_rows = 4
+// The weeks, the heading, the legend and the border.
+pub const height = part.ripening_weeks + 4
 
 table Band | glyph: Str | style: Style {
   this     | "▓"        | Style { color: :cyan }
@@ -20,7 +20,7 @@ table Band | glyph: Str | style: Style {
 fn Band.run(self, cells: Size) -> Run { Run { text: @glyph.repeat(cells), style: @style } }
 
 pub fn show(weeks: [Forecast]) {
-  ui.panel("Outlook", height: :fixed(part.ripening_weeks + other_rows), padding: (1, 0), () => {
+  ui.panel("Outlook", height: :fixed(height), padding: (1, 0), () => {
     ui.label("wk {"sugar needed".pad_end(bar_width)} spare   sold", style: Style { dim: true })
     if weeks.map(ahead => max(ahead.supply, ahead.need)).max() is some(scale) {
       for ahead in weeks { ui.styled_text(row(ahead, scale), wraps: false) }

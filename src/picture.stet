@@ -6,9 +6,6 @@ import ./part { Cluster, Leaf, Part, Shoot }
 import ./sketch { Sketch, dots_across, dots_up }
 import ./vine { Vine }
 
-// The columns that the widest vine takes.
-pub const width = 41
-
 const rows_per_node = 2
 const dots_per_node = rows_per_node * dots_up
 
@@ -43,10 +40,7 @@ table tomato_look(percent: Int) -> (Str, Style) {
   else    => ("●", colored(196))
 }
 
-// When the vine is taller than the frame, this shows the part that's being decided, or else the
-// top.
-pub fn draw(edit frame: Frame, plant: Vine) {
-  bottom = bottom_row(plant, frame.rows)
+pub fn draw(edit frame: Frame, plant: Vine, bottom: Int) {
   var drawing = Sketch.new()
   for row in 0..bottom + frame.rows { drawing.write(0, row, "┊", twine_style) }
   for depth, line in pot {
@@ -70,11 +64,13 @@ pub fn draw(edit frame: Frame, plant: Vine) {
   drawing.paint(edit frame, bottom)
 }
 
-fn bottom_row(plant: Vine, rows: Size) -> Int {
+// When the vine is taller than the frame, the frame shows where the player has scrolled to, or the
+// part that's being decided, or else the top.
+pub fn bottom_row(plant: Vine, rows: Size, scrolled_to: Int?) -> Int {
   tallest = plant.parts.max_by(each => each.place.height) else panic("a vine has a stem")
   top_in_view = row_of(tallest) + rows_per_node + 1 - rows
   wanted = if plant.question() is some(at) { row_of(plant.parts[at]) - 2 } else { top_in_view }
-  max(min(wanted, top_in_view), -pot.size)
+  max(min(scrolled_to else wanted, top_in_view), -pot.size)
 }
 
 fn row_of(shown: Part) -> Int { shown.place.height * rows_per_node - 1 }

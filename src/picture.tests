@@ -1,8 +1,11 @@
 import ./season { Season }
 
-fn drawn(plant: Vine, columns: Size, rows: Size) -> Text {
+// What an 80-column terminal leaves for the picture.
+const columns = 41
+
+fn drawn(plant: Vine, rows: Size) -> Text {
   var frame = Frame.new((columns, rows))
-  draw(edit frame, plant)
+  draw(edit frame, plant, bottom_row(plant, rows, none))
   frame.text()
 }
 
@@ -20,14 +23,14 @@ fn wild_vines() -> List<Vine> {
 
 test "the part that's being decided is always in view" {
   for plant in wild_vines() {
-    screen = drawn(plant, width, 20)
+    screen = drawn(plant, 20)
     expect screen.count("►") + screen.count("◄") == 1
   }
 }
 
 test "every flower and tomato is drawn, and none hides another" {
   for plant in wild_vines() {
-    screen = drawn(plant, width, 80)
+    screen = drawn(plant, 80)
     borne =
       plant.parts.sum(one => if one.organ is :cluster(cluster) { cluster.tomatoes.size } else { 0 })
     expect screen.count("✿") + screen.count("•") + screen.count("●") == borne
@@ -38,7 +41,7 @@ test "a kept, a thinned and a pinched leaf look different" {
   screens = part.Choice.all.map(choice => {
     var plant = Vine.new()
     plant.decide(choice)
-    drawn(plant, width, 20)
+    drawn(plant, 20)
   })
 
   expect Set.of(screens).size == 3

@@ -11,6 +11,8 @@ import ./season { Season }
 import ./words
 
 const card_width = 39
+const card_height = 9
+const scroll_step = 4
 
 const key_style = Style { color: :cyan, bold: true }
 
@@ -23,18 +25,50 @@ table key_for(choice: Choice) -> Char {
 // This runs again after every key, so it changes the state only inside a handler.
 pub fn show(edit state: App) {
   heading(state.game)
-  ui.row(height: :fill, () => {
-    ui.canvas((edit frame) => picture.draw(edit frame, state.game.plant))
-    ui.column(width: :fixed(card_width), () => {
-      current_card(edit state)
-      if not state.game.is_over() { chart.show(outlook.forecasts(state.game)) }
-    })
-  })
-
+  ui.with_size((_, rows) => greenhouse(edit state, rows))
   ui.label(words.news(state.game))
   ui.label(words.accounts(state.game.plant.ledger), style: Style { dim: true })
+  if ui.is_pressed(:char('?'), help: "how to play") { state.shows_help = true }
   if ui.is_pressed(:char('q'), help: "quit") { ui.quit() }
   ui.key_help()
+  if state.shows_help { help_dialog(edit state) }
+}
+
+fn greenhouse(edit state: App, rows: Size) {
+  ui.row(height: :fill, () => {
+    vine_window(edit state, rows)
+    ui.column(width: :fixed(card_width), () => {
+      current_card(edit state)
+
+      // On a short terminal, the decision matters more than the outlook.
+      has_room = rows >= card_height + chart.height
+      if has_room and not state.game.is_over() { chart.show(outlook.forecasts(state.game)) }
+    })
+  })
+}
+
+fn vine_window(edit state: App, rows: Size) {
+  plant = state.game.plant
+  if ui.has_changed("subject", "{state.game.week} {plant.question() else -1}") {
+    state.scrolled_to = none
+  }
+
+  bottom = picture.bottom_row(plant, rows, state.scrolled_to)
+  ui.canvas((edit frame) => picture.draw(edit frame, plant, bottom))
+  if ui.is_pressed(:up, help: "look up") { state.scrolled_to = bottom + scroll_step }
+  if ui.is_pressed(:down, help: "look down") { state.scrolled_to = bottom - scroll_step }
+}
+
+fn help_dialog(edit state: App) {
+  ui.dialog("help", "How to play", width: :fixed(76), gap: 1, () => {
+    for paragraph in words.how_to_play { ui.text(paragraph) }
+    if ui.is_pressed(:escape, help: "back") or ui.is_pressed(:char('?')) {
+      state.shows_help = false
+    }
+
+    if ui.is_pressed(:char('q'), help: "quit") { ui.quit() }
+    ui.key_help()
+  })
 }
 
 fn heading(game: Season) {

@@ -1,4 +1,5 @@
 // A Session runs the view with no terminal.
+import random
 
 fn render(edit session: ui.Session, edit state: App) -> Text {
   session.render((edit provider) => with ui.View = edit provider { show(edit state) }).text()
@@ -62,4 +63,37 @@ test "nothing is cut off at 80 by 24, all season long" {
     session.send_keys("{key}")
     expect not render(edit session, edit state).contains("…")
   }
+}
+
+test "the help fits, and no key reaches the vine while it's open" {
+  expect screen_after("?").contains("How to play") and screen_after("?").contains("next week.")
+  expect screen_after("?p\r ?") == screen_after("")
+}
+
+test "the arrows look along the vine, until the next decision" {
+  (up, down, pot) = ("\x1b[A", "\x1b[B", "▜█████▛")
+  expect not screen_after(wild(20)).contains(pot)
+  expect screen_after(wild(20) + down.repeat(30)).contains(pot)
+  expect not screen_after(wild(20) + down.repeat(30) + up).contains(pot)
+  expect screen_after(wild(20) + down.repeat(30) + wild(1)) == screen_after(wild(21))
+}
+
+test "a short terminal leaves out the outlook, and keeps the choices" {
+  var state = App.new(1), session = ui.Session.new((60, 14))
+  screen = render(edit session, edit state)
+  expect screen.contains("p pinch it off") and not screen.contains("Outlook")
+}
+
+test "random keys play a whole season on any size of terminal" {
+  var session = ui.Session.new(each((1, 1), (20, 6), (80, 24), (200, 70)))
+  seed = u32(each(0..3))
+  var state = App.new(seed), rng = random.new(seed)
+  keys = ["k", "k", "t", "t", "p", " ", " ", "\r", "?", "\x1b[A", "\x1b[B"]
+  for _ in 0..1500 {
+    if state.game.is_over() { break }
+    session.send_keys(keys[rng.below(keys.size)])
+    _ = render(edit session, edit state)
+  }
+
+  expect state.game.is_over()
 }

@@ -1,10 +1,24 @@
 // What the screen says about the vine.
 import ./light
 import ./market
+import ./neighbor
 import ./part { Cluster, Part }
 import ./season { Season }
 import ./sugar { Ledger }
 import ./vine
+
+pub const how_to_play: List<Text> = [
+  "Grow as many full-size tomatoes as you can in {season.weeks} weeks, and earn more than your "
+    + "neighbor. The market pays nothing for a small one.",
+  "Leaves make sugar, but shade those below. An old, shaded leaf can cost more than it makes.",
+  "Every part draws on the same sugar. When there's too little, all go short in proportion: "
+    + "shoots slow down, and leaves and tomatoes stay small.",
+  "A tomato needs {part.full_tomato} sugar in {part.ripening_weeks} weeks. It takes little at first, "
+    + "and draws hardest {part.hungriest_age} weeks after you keep it, when it's too late to thin.",
+  "The outlook shows each week's sugar, and how many of its tomatoes should sell. It assumes that "
+    + "you keep what's on the vine now, then prune as your neighbor does, with "
+    + "{neighbor.flowers_per_cluster} flowers to a cluster, and that the weather is fair after next week.",
+]
 
 // A decision as it's put to the player. Each choice's text follows its verb.
 pub data Question { title: Text, facts: Text, keep: Text, thin: Text, pinch: Text }
@@ -85,7 +99,7 @@ pub fn calendar(game: Season) -> Text {
 }
 
 pub fn news(game: Season) -> Text {
-  last_week = game.last_week else return "The seedling is planted."
+  last_week = game.last_week else return "The seedling is planted. Press ? to read how to play."
   report = last_week.report
   (drawn, needed) = (report.meal.shares.sum(), report.needs.sum())
   var line = "Week {game.week - 1}: "
