@@ -97,3 +97,21 @@ test "random keys play a whole season on any size of terminal" {
 
   expect state.game.is_over()
 }
+
+test "the screen reports the sugar and the harvest that the vine really had" {
+  var state = App.new(3), session = ui.Session.new((80, 24))
+  for _ in 0..season.weeks {
+    session.send_keys(wild(1))
+    screen = render(edit session, edit state).replace(",", "")
+    ledger = state.game.plant.ledger
+    expect screen.contains("{ledger.made} made = {ledger.used} used + {ledger.stored} stored")
+
+    news = state.game.last_week else panic("a week has passed")
+    sale = news.sale
+    expect screen.contains("of needs met") == (news.report.meal.shares != news.report.needs)
+    expect screen.contains("Sold {sale.sold} for {words.dollars(sale.cents)}") == (sale.sold > 0)
+    expect screen.contains(" {sale.too_small} too small.") == (sale.too_small > 0)
+  }
+
+  expect state.game.takings.sold > 0 and state.game.takings.too_small > 0
+}
