@@ -11,3 +11,16 @@
 4. The market pays for every tomato that reaches full size, and for no other.
 5. Every new shoot, leaf and cluster, and every aging leaf, waits for my decision before the vine grows on.
 6. A leaf shades only the leaves below it.
+
+## Other rules that a player would notice
+- The vine stores at most 200 sugar. The roots take any more that's spare, and it counts as used.
+- A grown leaf's upkeep is a need like any other, and takes its share of a shortage. Going without it does the leaf no harm.
+- The main stem can't be pruned. It adds a node a week, or fewer in a shortage. Each node has a leaf, and either a side shoot (every third) or a cluster of 4 to 7 flowers.
+- A side shoot stops after three leaves and a cluster, and doesn't branch.
+- A leaf unfolds for two weeks, and stays small if it goes short then. It fades after five weeks, and comes up again at eight weeks old and every four after that.
+- A leaf shades those below it twice as much if they're in its own lane: left, middle or right.
+- A tomato is full size at 100 sugar. A cluster is picked after seven weeks, whatever its size, and one that isn't ripe when the season ends earns nothing.
+- A cluster's tomatoes share its sugar by their needs too. Those at the tip ask for a little less, so they're the first to end up small.
+- A cluster can be thinned only in the week that it flowers, and no decision can be undone.
+- A tomato fetches 40 cents in week 18, and 4 cents more for each week before or after.
+- Nothing is saved, so quitting ends the season.
