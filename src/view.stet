@@ -92,7 +92,9 @@ fn current_card(edit state: App) {
   }
 }
 
-fn card(title: Str, children: fn()) { ui.panel(title, height: :fill, padding: (1, 0), children) }
+fn card(title: Str, rows: Size, children: fn()) {
+  ui.panel(title, height: :fixed(rows), padding: (1, 0), children)
+}
 
 fn key_line(key: Str, action: Str) {
   ui.styled_text([Run { text: key, style: key_style }, Run { text: " {action}" }], wraps: false)
@@ -100,7 +102,7 @@ fn key_line(key: Str, action: Str) {
 
 fn question_card(edit state: App, subject: Part) {
   question = words.question(state.game, subject)
-  card(question.title, () => {
+  card(question.title, card_height, () => {
     ui.text(question.facts)
     ui.spacer()
     offer(edit state, :keep, question.keep)
@@ -117,7 +119,7 @@ fn offer(edit state: App, choice: Choice, detail: Str) {
 }
 
 fn ready_card(edit state: App) {
-  card("Nothing more to decide", () => {
+  card("Nothing more to decide", card_height, () => {
     ui.text(words.next_harvest(state.game))
     ui.spacer()
     key_line("space", "let the week pass")
@@ -128,7 +130,7 @@ fn ready_card(edit state: App) {
 
 fn result_card(edit state: App) {
   takings = state.game.takings
-  card("The season is over", () => {
+  card("The season is over", card_height + chart.height, () => {
     ui.label(words.verdict(takings.cents - state.next_door.cents), style: key_style)
     crop("You earned", takings)
     ui.text("●".repeat(takings.sold), style: Style { color: :red })
@@ -140,8 +142,8 @@ fn result_card(edit state: App) {
     key_line("n", "plant a new vine")
   })
 
-  if ui.is_pressed(:char('n')) { state = App.new(state.game.seed +% 1) }
-  if ui.is_pressed(:char('r')) { state = App.new(state.game.seed) }
+  if ui.is_pressed(:char('n'), help: "new") { state = App.new(state.game.seed +% 1) }
+  if ui.is_pressed(:char('r'), help: "replay") { state = App.new(state.game.seed) }
 }
 
 fn crop(who_earned: Str, takings: Sale) {

@@ -115,3 +115,15 @@ test "the screen reports the sugar and the harvest that the vine really had" {
 
   expect state.game.takings.sold > 0 and state.game.takings.too_small > 0
 }
+
+test "a tall terminal keeps the choices next to their question" {
+  var state = App.new(1), session = ui.Session.new((120, 50))
+  expect render(edit session, edit state).lines()[8].contains("p pinch it off")
+}
+
+test "a short terminal still shows the result, and how to play again" {
+  var state = App.new(1), session = ui.Session.new((80, 14))
+  session.send_keys(wild(26))
+  screen = render(edit session, edit state)
+  expect screen.contains("You earned") and screen.contains("n new")
+}
