@@ -19,7 +19,7 @@ It looks best at 80 by 24 or larger, in a font that has braille characters.
 | r, n | Replays the season or plants a new vine, once it's over |
 | ?, q | Explains the game, or quits |
 
-The outlook shows the next seven weeks' sugar, and how many tomatoes should sell in each. A little shortage does no harm, since tomatoes can catch up, but when the "sold" column turns red it's time to thin.
+The outlook shows the next seven weeks' sugar, and how many tomatoes should sell in each. A little shortage does no harm, since tomatoes can catch up, but when the "sold" column turns red it's time to thin the new flowers.
 
 ## What's proved
 - Sugar made always equals sugar used plus sugar stored, in whole units. Each week adds to those totals just what the leaves made, and what the parts and the roots drew.
@@ -27,11 +27,11 @@ The outlook shows the next seven weeks' sugar, and how many tomatoes should sell
 - A part that you pinch is removed, stays removed, and makes and draws nothing.
 - Of the tomatoes that are picked, you're paid the week's price for each full-size one, and nothing for the rest.
 - A week doesn't pass while a part is undecided, and does when none is, until the season ends.
-- A leaf casts shade on every place below it, and none on a place beside or above it.
+- A leaf is in shade if, and only if, another leaf is higher up.
 
 ## What's only tested
 - How much each part needs, that it grows by its share, and what thinning does.
-- How sun, age and shade become sugar.
+- How deep the shade is, and how much sugar a leaf makes.
 - Which parts come up for a decision, and when a cluster is picked.
 - The outlook, the picture, the words on the screen and the keys.
 - That the game is worth playing: neglect earns little, and going by the outlook beats the neighbor on average.

@@ -20,6 +20,10 @@ fn shade_from(part: Part, place: Place) -> Size {
 
 // The percentage of the daylight that gets through to `place`.
 pub fn percent_at(parts: [Part], place: Place) -> Size {
+  claim (result < 100) == any other in parts {
+    other.place.height > place.height and other.organ is :leaf(leaf) and leaf.size > 0
+  }
+
   depth = deep_shade + parts.sum(other => shade_from(other, place))
   100 * deep_shade * deep_shade / (depth * depth)
 }

@@ -53,7 +53,13 @@ pub fn Season.sky(self, week: Size) -> Sky { luck(@seed, week).sky }
 
 pub fn Season.is_over(self) -> Bool { @week > weeks }
 
-pub fn Season.decide(edit self, choice: Choice) { @plant.decide(choice) }
+pub fn Season.decide(edit self, choice: Choice) {
+  claim if choice is :pinch and (old @plant).question() is some(at) {
+    @plant.parts[at].organ is :removed
+  }
+
+  @plant.decide(choice)
+}
 
 pub fn Season.keep_the_rest(edit self) { @plant.keep_the_rest() }
 
