@@ -101,6 +101,8 @@ fn key_line(key: Str, action: Str) {
 }
 
 fn question_card(edit state: App, subject: Part) {
+  proved require subject.organ is not :removed
+
   question = words.question(state.game, subject)
   card(question.title, card_height, () => {
     ui.text(question.facts)

@@ -17,6 +17,17 @@ pub type Vine { pub readonly parts: List<Part>, pub readonly ledger: Ledger }
   // A removed part never comes back.
   claim every method { stay_removed(old @parts, @parts) }
 
+  // Nor does it come up for a decision.
+  claim every each in @parts {
+    if each.organ is :removed { not each.is_undecided }
+  }
+
+  // The main stem comes first, and can't be pruned.
+  claim @parts.size > 0
+    and not @parts[0].is_undecided
+    and @parts[0].organ is :shoot(stem)
+    and stem.max_nodes is none
+
 pub spec fn stay_removed(before: [Part], after: [Part]) -> Bool {
   after.size >= before.size and every at in 0..before.size {
     if before[at].organ is :removed { after[at].organ is :removed }

@@ -24,6 +24,8 @@ pub const how_to_play: List<Text> = [
 pub data Question { title: Text, facts: Text, keep: Text, thin: Text, pinch: Text }
 
 pub fn question(game: Season, subject: Part) -> Question {
+  proved require subject.organ is not :removed
+
   match subject.organ {
     :leaf(_) => Question {
       title: if subject.age == 0 { "A new leaf" } else { "An aging leaf" },
