@@ -118,6 +118,10 @@ pub fn Part.ripe_week(self, week: Size) -> Int { week + ripening_weeks - 1 - @ag
 // A cluster's last flower can only be pinched off, and a shoot can only be stopped while it's a
 // bud.
 pub fn Part.can_thin(self) -> Bool {
+  claim if @organ is :leaf(leaf) { result == (leaf.size / 2 > 0) }
+  claim if @organ is :shoot(shoot) { result == (shoot.eaten < node_cost) }
+  claim if @organ is :cluster(cluster) { result == (cluster.tomatoes.size >= 2) }
+
   match @organ {
     :leaf(leaf) => leaf.size > 1
     :shoot(shoot) => shoot.nodes() == 0
@@ -126,8 +130,32 @@ pub fn Part.can_thin(self) -> Bool {
   }
 }
 
+// What each choice does to a part. None of them moves it or changes its age.
+pub spec fn is_outcome(before: Part, choice: Choice, after: Part) -> Bool {
+  settled = Part { ..before, is_undecided: false }
+  match choice {
+    :keep => after == settled
+    :pinch => after == Part { ..settled, organ: :removed }
+    :thin if not before.can_thin() => after == before
+    :thin => is_thinned(before.organ, after.organ)
+      and after == Part { ..before, organ: after.organ, is_undecided: after.organ is :cluster(_) }
+  }
+}
+
+spec fn is_thinned(before: Organ, after: Organ) -> Bool {
+  match (before, after) {
+    (:leaf(was), :leaf(now)) => now.size == was.size / 2 and now.max_size == was.max_size / 2
+    (:shoot(was), :shoot(now)) => now.eaten == was.eaten and now.max_nodes == 1
+    (:cluster(was), :cluster(now)) =>
+      now.tomatoes.size == was.tomatoes.size - 1 and now.tomatoes.is_prefix_of(was.tomatoes)
+    else => false
+  }
+}
+
 // A cluster is thinned one flower at a time, so it stays undecided until it's kept or pinched.
 pub fn Part.decide(edit self, choice: Choice) {
+  claim is_outcome(old self, choice, self)
+
   if choice is :thin and not @can_thin() { return }
   @is_undecided = choice is :thin and @organ is :cluster(_)
   match choice {

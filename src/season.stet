@@ -54,6 +54,8 @@ pub fn Season.sky(self, week: Size) -> Sky { luck(@seed, week).sky }
 pub fn Season.is_over(self) -> Bool { @week > weeks }
 
 pub fn Season.decide(edit self, choice: Choice) {
+  claim vine.is_answered(old @plant, choice, @plant)
+  claim identical(self, Season { ..old self, plant: @plant })
   claim if choice is :pinch and (old @plant).question() is some(at) {
     @plant.parts[at].organ is :removed
   }
@@ -61,7 +63,12 @@ pub fn Season.decide(edit self, choice: Choice) {
   @plant.decide(choice)
 }
 
-pub fn Season.keep_the_rest(edit self) { @plant.keep_the_rest() }
+pub fn Season.keep_the_rest(edit self) {
+  claim vine.is_all_kept(old @plant, @plant)
+  claim identical(self, Season { ..old self, plant: @plant })
+
+  @plant.keep_the_rest()
+}
 
 // Does nothing while a decision is waiting, or once the season is over.
 pub fn Season.pass_week(edit self) {

@@ -82,15 +82,38 @@ pub fn Vine.question(self) -> Size? {
   greenery else @parts.find_where(each => each.is_undecided)
 }
 
+// The choice is carried out on the part that was asked about, and nothing else changes.
+pub spec fn is_answered(before: Vine, choice: Choice, after: Vine) -> Bool {
+  after.ledger == before.ledger
+    and after.parts.size == before.parts.size
+    and every at, was in before.parts {
+      if before.question() == at {
+        part.is_outcome(was, choice, after.parts[at])
+      } else {
+        after.parts[at] == was
+      }
+    }
+}
+
 // Answers the current question, if there is one.
 pub fn Vine.decide(edit self, choice: Choice) {
+  claim is_answered(old self, choice, self)
   claim @ledger == old @ledger
   claim if choice is :pinch and (old self).question() is some(at) { @parts[at].organ is :removed }
 
   if @question() is some(at) { @parts[at].decide(choice) }
 }
 
+// Every question is settled, and nothing else changes.
+pub spec fn is_all_kept(before: Vine, after: Vine) -> Bool {
+  after.ledger == before.ledger
+    and after.parts.size == before.parts.size
+    and every at, was in before.parts { part.is_outcome(was, :keep, after.parts[at]) }
+}
+
 pub fn Vine.keep_the_rest(edit self) {
+  claim is_all_kept(old self, self)
+
   for edit each in @parts { each.is_undecided = false }
 }
 
