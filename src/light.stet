@@ -18,8 +18,24 @@ fn shade_from(part: Part, place: Place) -> Size {
   if part.place.lane == place.lane { 2 * leaf.size } else { leaf.size }
 }
 
+// The size of a part, if it's a leaf that's higher than `place`.
+spec fn cover(part: Part, place: Place) -> Int {
+  if part.organ is :leaf(leaf) and part.place.height > place.height { leaf.size } else { 0 }
+}
+
+// Every higher leaf counts once, and those in the same lane count again.
+spec fn shade_at(parts: [Part], place: Place) -> Int {
+  parts.sum(other => cover(other, place) * if other.place.lane == place.lane { 2 } else { 1 })
+}
+
+spec fn percent_through(shade: Int) -> Int {
+  100 * deep_shade * deep_shade / ((deep_shade + shade) * (deep_shade + shade))
+}
+
 // The percentage of the daylight that gets through to `place`.
 pub fn percent_at(parts: [Part], place: Place) -> Size {
+  claim result == percent_through(shade_at(parts, place))
+  claim result <= 100
   claim (result < 100) == any other in parts {
     other.place.height > place.height and other.organ is :leaf(leaf) and leaf.size > 0
   }
@@ -35,7 +51,27 @@ pub fn vigor_percent(age: Size) -> Size { (100 - 8 * (age - 5)).clamp(20, 100) }
 pub fn sugar_made(maker: Part, parts: [Part], sun: Size) -> Sugar {
   claim if maker.organ is not :leaf(_) { result == 0 }
 
+  // A leaf makes what it would in the open, cut down to the light that reaches it.
+  claim if maker.organ is :leaf(leaf) {
+    in_the_open = leaf.size * sugar_per_size * sun * vigor_percent(maker.age)
+    result == in_the_open * percent_at(parts, maker.place) / 1_000_000
+  }
+
   :leaf(leaf) = maker.organ else return 0
   millionths = sun * percent_at(parts, maker.place) * vigor_percent(maker.age)
   leaf.size * sugar_per_size * millionths / 1_000_000
+}
+
+// Nothing that happens level with a place, or below it, changes the light that it gets.
+pub proof fn only_higher_parts_matter(parts: [Part], changed: [Part], place: Place) {
+  require changed.size == parts.size
+  require every at, was in parts {
+    changed[at] == was or max(was.place.height, changed[at].place.height) <= place.height
+  }
+
+  claim if percent_at(parts, place) returns before {
+    if percent_at(changed, place) returns after { after == before }
+  }
+
+  prove shade_at(changed, place) == shade_at(parts, place)
 }

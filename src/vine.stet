@@ -117,22 +117,26 @@ pub fn Vine.keep_the_rest(edit self) {
   for edit each in @parts { each.is_undecided = false }
 }
 
+// Each leaf works in the shade of the parts that the week began with. Those parts share the sugar
+// by their needs, and the ledger records just what they made and drew.
+pub spec fn is_fed(before: Vine, sun: Size, report: Report, after: Ledger) -> Bool {
+  report.made == before.parts.map(each => light.sugar_made(each, before.parts, sun))
+    and report.needs == before.parts.map(each => each.need())
+    and sugar.is_fair(report.meal.shares, before.ledger.stored + report.made.sum(), report.needs)
+    and after.made == before.ledger.made + report.made.sum()
+    and after.used == before.ledger.used + report.meal.shares.sum() + report.meal.to_roots
+}
+
 // `flowers` is the size of any cluster that appears this week.
 pub fn Vine.pass_week(edit self, sun: Size, flowers: Size) -> Report {
   require @question() is none
+
+  claim is_fed(old self, sun, result, @ledger)
 
   // A removed part neither makes nor draws sugar.
   claim every at, each in old @parts {
     if each.organ is :removed { result.made[at] == 0 and result.meal.shares[at] == 0 }
   }
-
-  // The parts share what there is by their needs.
-  claim result.needs == (old @parts).map(each => each.need())
-  claim sugar.is_fair(result.meal.shares, old @ledger.stored + result.made.sum(), result.needs)
-
-  // The ledger records just what the parts made and drew.
-  claim @ledger.made == old @ledger.made + result.made.sum()
-  claim @ledger.used == old @ledger.used + result.meal.shares.sum() + result.meal.to_roots
 
   made = @parts.map(each => light.sugar_made(each, @parts, sun))
   needs = @parts.map(each => each.need())
