@@ -83,7 +83,20 @@ fn Cluster.needs(self, age: Size) -> List<Sugar> {
   })
 }
 
+// The tomatoes grow by `meal` between them. None shrinks, and none grows past full size.
+pub spec fn is_swollen(before: [Sugar], meal: Int, after: [Sugar]) -> Bool {
+  after.size == before.size
+    and after.sum() == before.sum() + meal
+    and every position, size in before { size <= after[position] <= full_tomato }
+}
+
 fn Cluster.swell(edit self, age: Size, meal: Sugar) {
+  proved require meal <= @needs(age).sum()
+  claim is_swollen(old @tomatoes, meal, @tomatoes)
+  claim every position, share in sugar.share(meal, (old self).needs(age)) {
+    @tomatoes[position] == (old @tomatoes)[position] + share
+  }
+
   for position, share in sugar.share(meal, @needs(age)) { @tomatoes[position] += share }
 }
 
@@ -99,8 +112,26 @@ pub fn Part.need(self) -> Sugar {
   }
 }
 
-// Lives through a week on `meal`, which is this part's need or less.
+// A living part is a week older, and bigger by just what it drew, unless that was a leaf's upkeep.
+pub spec fn is_grown(before: Part, meal: Int, after: Part) -> Bool {
+  if before.organ is :removed { return after == before }
+
+  after.place == before.place
+    and after.age == before.age + 1
+    and match (before.organ, after.organ) {
+      (:leaf(was), :leaf(now)) => now.max_size == was.max_size
+        and now.size == was.size + if before.age < unfolding_weeks { meal } else { 0 }
+      (:shoot(was), :shoot(now)) => now.max_nodes == was.max_nodes and now.eaten == was.eaten + meal
+      (:cluster(was), :cluster(now)) => is_swollen(was.tomatoes, meal, now.tomatoes)
+      else => false
+    }
+}
+
+// Lives through a week on `meal`.
 pub fn Part.grow(edit self, meal: Sugar) {
+  proved require meal <= @need()
+  claim is_grown(old self, meal, self)
+
   match edit @organ {
     :leaf(leaf) => if @age < unfolding_weeks { leaf.size += meal }
     :shoot(shoot) => shoot.eaten += meal

@@ -24,6 +24,7 @@ pub fn Ledger.new() -> Ledger { Ledger {} }
 // Meets `needs` from the sugar that was just `made`, and from the store.
 pub fn Ledger.feed(edit self, made: Sugar, needs: [Sugar]) -> Meal {
   claim is_fair(result.shares, old @stored + made, needs)
+  claim every at, need in needs { result.shares[at] <= need }
   claim @made == old @made + made
   claim @used == old @used + result.shares.sum() + result.to_roots
 

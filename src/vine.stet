@@ -127,11 +127,45 @@ pub spec fn is_fed(before: Vine, sun: Size, report: Report, after: Ledger) -> Bo
     and after.used == before.ledger.used + report.meal.shares.sum() + report.meal.to_roots
 }
 
+// Whether this is a cluster's last week on the vine.
+spec fn ripens(bearer: Part) -> Bool {
+  bearer.organ is :cluster(_) and bearer.age + 1 >= part.ripening_weeks
+}
+
+// A cluster that ripened is gone, and every other part has grown by its own share.
+pub spec fn have_grown(before: [Part], shares: [Sugar], after: [Part]) -> Bool {
+  every at, was in before {
+    if ripens(was) {
+      after[at].organ is :removed
+    } else {
+      part.is_grown(was, shares[at], after[at])
+    }
+  }
+}
+
+// `picked` has the tomatoes of each cluster that ripened, in order, and nothing else. They've grown
+// by just that cluster's share.
+pub spec fn is_harvest(before: [Part], shares: [Sugar], picked: [Sugar]) -> Bool {
+  last = before.last() else return picked.is_empty()
+  at = before.size - 1
+  if ripens(last) and last.organ is :cluster(cluster) {
+    earlier = picked.size - cluster.tomatoes.size
+    earlier >= 0
+      and shares.get(at) is some(share)
+      and part.is_swollen(cluster.tomatoes, share, picked[earlier..])
+      and is_harvest(before[..at], shares, picked[..earlier])
+  } else {
+    is_harvest(before[..at], shares, picked)
+  }
+}
+
 // `flowers` is the size of any cluster that appears this week.
 pub fn Vine.pass_week(edit self, sun: Size, flowers: Size) -> Report {
   require @question() is none
 
   claim is_fed(old self, sun, result, @ledger)
+  claim have_grown(old @parts, result.meal.shares, @parts)
+  claim is_harvest(old @parts, result.meal.shares, result.picked)
 
   // A removed part neither makes nor draws sugar.
   claim every at, each in old @parts {
@@ -144,6 +178,8 @@ pub fn Vine.pass_week(edit self, sun: Size, flowers: Size) -> Report {
 
   var buds = List<Part>(), picked = List<Sugar>()
   for at, share in meal.shares {
+    invariant is_harvest((old @parts)[..at], meal.shares, picked)
+
     buds.append(grow(edit @parts[at], share, flowers))
     picked.append(pick_if_ripe(edit @parts[at]))
   }
@@ -154,6 +190,8 @@ pub fn Vine.pass_week(edit self, sun: Size, flowers: Size) -> Report {
 
 // Grows a part for a week, and returns any new parts that it puts out.
 fn grow(edit grower: Part, meal: Sugar, flowers: Size) -> List<Part> {
+  proved require meal <= grower.need()
+
   nodes_before = if grower.organ is :shoot(shoot) { shoot.nodes() } else { 0 }
   grower.grow(meal)
   if grower.organ is :shoot(shoot) and shoot.nodes() > nodes_before {
