@@ -127,10 +127,16 @@ pub spec fn is_grown(before: Part, meal: Int, after: Part) -> Bool {
     }
 }
 
+// Whether this leaf has reached one of the ages at which it comes up again.
+pub spec fn is_due_for_review(aging: Part) -> Bool {
+  aging.organ is :leaf(_) and aging.age >= 8 and aging.age % 4 == 0
+}
+
 // Lives through a week on `meal`.
 pub fn Part.grow(edit self, meal: Sugar) {
   proved require meal <= @need()
   claim is_grown(old self, meal, self)
+  claim if @organ is not :removed { @is_undecided == is_due_for_review(self) }
 
   match edit @organ {
     :leaf(leaf) => if @age < unfolding_weeks { leaf.size += meal }

@@ -40,6 +40,10 @@ pub data Report { made: List<Sugar>, needs: List<Sugar>, meal: Meal, picked: Lis
 
 // A seedling has grown leaves below its top node, which is new.
 pub fn Vine.new() -> Vine {
+  claim result.ledger.made == 0
+  claim every each in result.parts { each.organ is not :cluster(_) }
+  claim every each in result.parts[1..] { each.is_undecided == (each.age == 0) }
+
   stem = Shoot { eaten: seedling_nodes * part.node_cost, max_nodes: none }
   ground = Place { lane: :middle, height: 0 }
   var parts: List<Part> = [Part { place: ground, organ: :shoot(stem), is_undecided: false }]
@@ -57,7 +61,7 @@ pub fn Vine.new() -> Vine {
 
 // The new parts at this node of the shoot that starts at `base`.
 fn buds_at(base: Place, node: Size, flowers: Size) -> List<Part> {
-  claim every bud in result { bud.is_undecided }
+  claim every bud in result { bud.is_undecided and is_bud(bud, flowers) }
 
   place = Place { ..base, height: base.height + node }
   leaf = Part { place, organ: :leaf(Leaf {}) }
@@ -159,6 +163,28 @@ pub spec fn is_harvest(before: [Part], shares: [Sugar], picked: [Sugar]) -> Bool
   }
 }
 
+// Every new part and every aging leaf waits for a decision, and no other part does.
+pub spec fn are_asked_about(before: [Part], after: [Part]) -> Bool {
+  every at, each in after {
+    each.is_undecided == (at >= before.size or part.is_due_for_review(each))
+  }
+}
+
+// A new shoot or cluster has drawn no sugar yet, and a new cluster has all of its flowers.
+spec fn is_bud(bud: Part, flowers: Int) -> Bool {
+  bud.age == 0 and match bud.organ {
+    :leaf(leaf) => leaf == Leaf {}
+    :shoot(shoot) => shoot.eaten == 0
+    :cluster(cluster) => cluster.tomatoes.size == flowers
+      and every size in cluster.tomatoes { size == 0 }
+    :removed => false
+  }
+}
+
+pub spec fn have_budded(before: [Part], flowers: Int, after: [Part]) -> Bool {
+  every at in before.size..after.size { is_bud(after[at], flowers) }
+}
+
 // `flowers` is the size of any cluster that appears this week.
 pub fn Vine.pass_week(edit self, sun: Size, flowers: Size) -> Report {
   require @question() is none
@@ -166,6 +192,8 @@ pub fn Vine.pass_week(edit self, sun: Size, flowers: Size) -> Report {
   claim is_fed(old self, sun, result, @ledger)
   claim have_grown(old @parts, result.meal.shares, @parts)
   claim is_harvest(old @parts, result.meal.shares, result.picked)
+  claim have_budded(old @parts, flowers, @parts)
+  claim are_asked_about(old @parts, @parts)
 
   // A removed part neither makes nor draws sugar.
   claim every at, each in old @parts {
@@ -179,6 +207,8 @@ pub fn Vine.pass_week(edit self, sun: Size, flowers: Size) -> Report {
   var buds = List<Part>(), picked = List<Sugar>()
   for at, share in meal.shares {
     invariant is_harvest((old @parts)[..at], meal.shares, picked)
+    invariant every each in @parts[..at] { each.is_undecided == part.is_due_for_review(each) }
+    invariant every bud in buds { bud.is_undecided and is_bud(bud, flowers) }
 
     buds.append(grow(edit @parts[at], share, flowers))
     picked.append(pick_if_ripe(edit @parts[at]))
