@@ -23,6 +23,8 @@ const sky_odds: [Sky; 7] = [:sunny, :sunny, :fair, :fair, :fair, :cloudy, :cloud
 data Luck { sky: Sky, flowers: Size }
 
 fn luck(seed: u32, week: Size) -> Luck {
+  claim 4 <= result.flowers <= 7
+
   var rng = random.stream(seed, week)
   Luck { sky: sky_odds[rng.below(sky_odds.size)], flowers: rng.between(min_flowers, max_flowers) }
 }
@@ -45,6 +47,7 @@ pub type Season {
   pub readonly takings: Sale = Sale {},
   pub readonly last_week: News? = none,
 }
+  claim 1 <= @week <= weeks + 1
   claim every method { vine.stay_removed(old @plant.parts, @plant.parts) }
 
 pub fn Season.new(seed: u32) -> Season { Season { seed, plant: Vine.new() } }
@@ -70,16 +73,38 @@ pub fn Season.keep_the_rest(edit self) {
   @plant.keep_the_rest()
 }
 
+// The vine lived through one week by its rules, under the sky that the player was shown, and with
+// that week's flowers.
+spec fn has_lived_a_week(before: Season, report: Report, after: Vine) -> Bool {
+  (parts, shares) = (before.plant.parts, report.meal.shares)
+  vine.is_fed(before.plant, sun(before.week, before.sky(before.week)), report, after.ledger)
+    and vine.have_grown(parts, shares, after.parts)
+    and vine.is_harvest(parts, shares, report.picked)
+    and vine.have_budded(parts, luck(before.seed, before.week).flowers, after.parts)
+    and if before.week < weeks { vine.are_asked_about(parts, after.parts) }
+}
+
+// The week's sale is of the tomatoes that were picked, and it's all that the takings gain.
+spec fn is_paid(before: Sale, week: Size, news: News, after: Sale) -> Bool {
+  (sale, picked) = (news.sale, news.report.picked)
+  sale.sold == picked.count(size => size >= part.full_tomato)
+    and sale.too_small == picked.size - sale.sold
+    and sale.cents == market.price(week) * sale.sold
+    and after.sold == before.sold + sale.sold
+    and after.too_small == before.too_small + sale.too_small
+    and after.cents == before.cents + sale.cents
+}
+
 // Does nothing while a decision is waiting, or once the season is over.
 pub fn Season.pass_week(edit self) {
   claim if old @week > weeks or (old @plant.parts).any(each => each.is_undecided) {
     identical(self, old self)
   } else {
     @week == old @week + 1
+      and @seed == old @seed
       and @last_week is some(news)
-      and @takings.cents
-        == old @takings.cents
-          + market.price(old @week) * news.report.picked.count(size => size >= part.full_tomato)
+      and has_lived_a_week(old self, news.report, @plant)
+      and is_paid(old @takings, old @week, news, @takings)
   }
 
   if @is_over() or @plant.question() is not none { return }
