@@ -1,5 +1,7 @@
 // A Session runs the view with no terminal.
 import random
+import ./light
+import ./vine { Report }
 
 fn render(edit session: ui.Session, edit state: App) -> Text {
   session.render((edit provider) => with ui.View = edit provider { show(edit state) }).text()
@@ -126,4 +128,116 @@ test "a short terminal still shows the result, and how to play again" {
   session.send_keys(wild(26))
   screen = render(edit session, edit state)
   expect screen.contains("You earned") and screen.contains("n new")
+}
+
+// ---- What the screen says, against what really happens
+
+// Plays a season by random keys, and calls `check` on each screen, with the game behind it.
+fn play_at_random(seed: u32, check: fn(Season, Str)) {
+  var state = App.new(seed), session = ui.Session.new((80, 24)), rng = random.new(seed)
+  answers = "kkkkkkttttttttpp\r".char_list()
+  loop {
+    screen = render(edit session, edit state)
+    check(state.game, screen)
+    if state.game.is_over() { return }
+    key = if state.game.plant.question() is none { ' ' } else { answers[rng.below(answers.size)] }
+    session.send_keys("{key}")
+  }
+}
+
+// The words inside the card, as one line.
+fn card_text(screen: Str) -> Text {
+  inside = screen.cut_text("╰").0.lines().filter_map(line => line.split_text("│").get(1))
+  inside.join(" ").words().list().join(" ")
+}
+
+// The game a week later, if everything is kept.
+fn a_week_on(take game: Season) -> Season {
+  game.keep_the_rest()
+  game.pass_week()
+  game
+}
+
+fn last_report(game: Season) -> Report { game.last_week?.report else panic("a week has passed") }
+
+// Plays on until the cluster at `at` is picked. It's none if the season ends first.
+fn week_picked(take game: Season, at: Size) -> Int? {
+  while not game.is_over() {
+    game = a_week_on(game)
+    if game.plant.parts[at].organ is :removed { return game.week - 1 }
+  }
+
+  none
+}
+
+test "an aging leaf's card says what it will really make and need" {
+  play_at_random(each(1, 2, 3), (game, screen) => {
+    if game.plant.question() is some(at) and screen.contains("An aging leaf") {
+      leaf = game.plant.parts[at]
+      lit = light.percent_at(game.plant.parts, leaf.place)
+      report = last_report(a_week_on(game))
+      expect card_text(screen).starts_with(
+        "It's {leaf.age} weeks old, and gets {lit}% of the light. "
+          + "This week it makes {report.made[at]} sugar and needs {report.needs[at]}."
+      )
+    }
+  })
+}
+
+test "a new leaf's card counts the leaves that it really shades" {
+  play_at_random(each(1, 2, 3), (game, screen) => {
+    if game.plant.question() is some(at) and screen.contains("A new leaf") {
+      parts = game.plant.parts
+      lit = light.percent_at(parts, parts[at].place)
+      shaded = parts.count(
+        other => other.organ is :leaf(_) and light.percent_at([parts[at]], other.place) < 100
+      )
+      need = last_report(a_week_on(game)).needs[at]
+      expect card_text(screen).starts_with(
+        "It gets {lit}% of the light, and will shade {shaded.with_noun("leaf", "leaves")} below. "
+          + "It needs {need} sugar a week"
+      )
+    }
+  })
+}
+
+test "a cluster's card gives the week that it will be picked, and the price then" {
+  play_at_random(each(1, 2, 3), (game, screen) => {
+    if game.plant.question() is some(at) and game.plant.parts[at].organ is :cluster(cluster) {
+      (said, flowers) = (card_text(screen), cluster.tomatoes.size)
+      if week_picked(game, at) is some(week) {
+        price = words.dollars(market.price(week))
+        expect said.contains("draws hardest in week {game.week + 4},")
+        expect said.contains("ripens in week {week}, when a full-size tomato fetches {price}.")
+      } else {
+        expect said.contains("can't ripen before the season ends")
+      }
+
+      expect screen.contains("A cluster of {flowers} flower")
+      expect said.contains("k keep {flowers}, for {flowers * 100} sugar in all")
+      expect said.contains("t thin to {flowers - 1} ") == (flowers > 1)
+    }
+  })
+}
+
+test "the next cluster to ripen is the one that will be picked first" {
+  play_at_random(each(1, 2, 3), (game, screen) => {
+    if game.is_over() or game.plant.question() is not none { return }
+
+    // Of two that are picked together, it's the one that was asked about first.
+    var harvests = List<(Int, List<Int>)>()
+    for at, bearer in game.plant.parts {
+      if bearer.organ is :cluster(cluster) and week_picked(game, at) is some(week) {
+        harvests.push((week, cluster.tomatoes.map(size => Int(size))))
+      }
+    }
+
+    if harvests.min_by(harvest => harvest.0) is some((week, tomatoes)) {
+      sizes = tomatoes.map(size => "{size}%").join(", ")
+      expect card_text(screen)
+        .contains("ripens in week {week}. So far it's at {sizes} of full size.")
+    } else {
+      expect card_text(screen).starts_with("No tomatoes are on the way.")
+    }
+  })
 }
