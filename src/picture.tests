@@ -46,3 +46,8 @@ test "a kept, a thinned and a pinched leaf look different" {
 
   expect Set.of(screens).size == 3
 }
+
+test "only a tomato that would sell is drawn red" {
+  expect tomato_look(100) == ("●", colored(196))
+  expect tomato_look(each(0..100)) != tomato_look(100)
+}

@@ -1,6 +1,7 @@
 // A Session runs the view with no terminal.
 import random
 import ./light
+import ./neighbor
 import ./vine { Report }
 
 fn render(edit session: ui.Session, edit state: App) -> Text {
@@ -239,5 +240,69 @@ test "the next cluster to ripen is the one that will be picked first" {
     } else {
       expect card_text(screen).starts_with("No tomatoes are on the way.")
     }
+  })
+}
+
+test "the heading shows the weather, and counts only the tomatoes that sold" {
+  var sold = 0, too_small = 0, cents = 0
+  play_at_random(each(1, 2, 3), (game, screen) => {
+    top_line = screen.lines()[0]
+    expect top_line.ends_with(" {sold} sold  {words.dollars(cents)}")
+    if game.is_over() { return }
+
+    next_sky = if game.week < 26 { ", then {game.sky(game.week + 1).name}" } else { "" }
+    expect top_line.contains("Week {game.week} of 26: {game.sky(game.week).name}{next_sky}  ")
+
+    // The next key lets the week pass.
+    if game.plant.question() is none {
+      for size in last_report(a_week_on(game)).picked {
+        if size < 100 {
+          too_small += 1
+        } else {
+          sold += 1
+          cents += market.price(game.week)
+        }
+      }
+    }
+  })
+
+  expect sold > 0 and too_small > 0
+}
+
+test "the news says how short the week was, or what the roots took" {
+  play_at_random(each(1, 2, 3), (game, screen) => {
+    if game.week == 1 { return }
+
+    report = last_report(game)
+    summary = if report.meal.to_roots > 0 {
+      "{report.meal.to_roots} spare sugar went to the roots."
+    } else if report.meal.shares == report.needs {
+      "enough sugar for all."
+    } else {
+      "only {100 * report.meal.shares.sum() / report.needs.sum()}% of needs met."
+    }
+
+    expect screen.contains("\nWeek {game.week - 1}: {summary}")
+  })
+}
+
+test "the result keeps the three crops apart" {
+  seed = u32(each(1, 2, 3))
+  play_at_random(seed, (game, screen) => {
+    if not game.is_over() { return }
+
+    crops: [(Str, Sale); 3] = [
+      ("You", game.takings),
+      ("Your neighbor", neighbor.takings(seed)),
+      ("An untended vine", neighbor.untended_takings(seed)),
+    ]
+
+    for (who, sale) in crops {
+      expect card_text(screen).contains(
+        "{who} earned {words.dollars(sale.cents)} {sale.sold} sold, {sale.too_small} too small"
+      )
+    }
+
+    expect card_text(screen).count("●") == game.takings.sold
   })
 }

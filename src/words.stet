@@ -133,6 +133,16 @@ pub table verdict(lead: Int) -> Str {
   else      => "There's always next year."
 }
 
+test verdict {
+  600  => "First prize at the show!"
+  599  => "Your neighbor asks for your secret."
+  1    => "Your neighbor asks for your secret."
+  0    => "A dead heat with your neighbor."
+  -1   => "A fine crop, and a close second."
+  -600 => "A fine crop, and a close second."
+  -601 => "There's always next year."
+}
+
 pub fn dollars(cents: Size) -> Text { "${cents / 100}.{(cents % 100).zero_pad(2)}" }
 
 expect [0, 5, 1240].map(cents => dollars(cents)) == ["$0.00", "$0.05", "$12.40"]
