@@ -306,3 +306,31 @@ test "the result keeps the three crops apart" {
     expect card_text(screen).count("●") == game.takings.sold
   })
 }
+
+test "each key does what README.md says, and nothing more" (seed: u32) {
+  var state = App.new(seed), session = ui.Session.new((60, 14))
+  var model = Season.new(seed), rng = random.new(seed)
+  keys = "kkttp\r  rnx".char_list()
+  while not model.is_over() {
+    key = keys[rng.below(keys.size)]
+    match key {
+      'k' => model.decide(:keep)
+      't' => model.decide(:thin)
+      'p' => model.decide(:pinch)
+      '\r' => model.keep_the_rest()
+      ' ' => model.pass_week()
+      else => {}
+    }
+
+    session.send_keys("{key}")
+    _ = render(edit session, edit state)
+    expect state.game == model
+  }
+}
+
+test "q quits from a question, the help and the result" {
+  var state = App.new(1), session = ui.Session.new((80, 24))
+  session.send_keys(each("", "?", wild(26)) + "q")
+  _ = render(edit session, edit state)
+  expect session.has_quit()
+}
