@@ -1,6 +1,7 @@
 # Notes
 
 ## Open questions
+- Should a full-size tomato that's still on the vine when the season ends be paid for? One that flowers in week 21 can reach full size in week 26, a week before its cluster ripens. Rule 4 says to pay for it, the rule on picking says not to, and SPEC.md allows either. Today it earns nothing, and its card warns that it can't ripen.
 - SPEC.md's first line has each *new* leaf kept or removed, and its next has each *aging* leaf. Here a leaf comes up at both times.
 - SPEC.md doesn't say what thinning is. Here it takes one flower off a cluster, cuts a leaf in half, and stops a side shoot at its first leaf.
 

@@ -1,3 +1,6 @@
+import ./neighbor
+import ./sugar { Sugar }
+
 fn Season.grow_wild(edit self, count: Size) {
   for _ in 0..count {
     @keep_the_rest()
@@ -40,4 +43,25 @@ test "every sky and every size of cluster turns up" {
 test "different seeds bring different luck" {
   expect List.filled_by(weeks, week => luck(1, week))
     != List.filled_by(weeks, week => luck(2, week))
+}
+
+// NOTES.md has an open question about this.
+test "a full-size tomato earns nothing if its cluster isn't ripe when the season ends" {
+  var game = Season.new(1), picked = List<Sugar>()
+  while not game.is_over() {
+    while game.plant.question() is some(at) {
+      subject = game.plant.parts[at]
+      is_just_too_late = subject.organ is :cluster(_) and game.week == 21
+      to_one_flower = if subject.can_thin() { Choice.thin } else { :keep }
+      game.decide(
+        if is_just_too_late { to_one_flower } else { neighbor.rule_of_thumb(subject, game.week) }
+      )
+    }
+
+    game.pass_week()
+    if game.last_week is some(news) { picked.extend(news.report.picked) }
+  }
+
+  expect game.plant.parts.any(left => left.organ is :cluster(cluster) and cluster.tomatoes.has(100))
+  expect game.takings.sold == picked.count(size => size == 100)
 }
