@@ -52,6 +52,7 @@ test "a leaf that went short stays small" {
   _ = leaf.live(2, 40)
   _ = leaf.live(3, 100)
   expect leaf.organ == :leaf(Leaf { size: 22 })
+  expect leaf.need() == 7  // Its upkeep is rounded up.
 }
 
 test "a leaf comes up again at 8 weeks old, and every 4 after that" {

@@ -81,6 +81,11 @@ fn buds_at(base: Place, node: Size, flowers: Size) -> List<Part> {
 pub fn Vine.question(self) -> Size? {
   claim (result is none) == every each in @parts { not each.is_undecided }
   claim if result is some(at) { at < @parts.size and @parts[at].is_undecided }
+  claim if result is some(at) and @parts[at].organ is :cluster(_) {
+    every each in @parts {
+      if each.is_undecided { each.organ is :cluster(_) }
+    }
+  }
 
   greenery = @parts.find_where(each => each.is_undecided and each.organ is not :cluster(_))
   greenery else @parts.find_where(each => each.is_undecided)

@@ -84,5 +84,14 @@ test "whatever is chosen, parts grow by their shares and new ones are asked abou
     }
 
     expect vine.parts[before.size..].all(bud => bud.is_undecided)
+
+    // However slowly a node grew, it has two parts on the main stem, or one on a side shoot.
+    put_out = vine.parts.sum(one => match one.organ {
+      :shoot(shoot) => shoot.nodes() * if one.place.lane is :middle { 2 } else { 1 }
+      else => 0
+    })
+
+    // The seedling's two lowest nodes have just a leaf, and the stem is a part too.
+    expect vine.parts.size == put_out - 2 + 1
   }
 }
