@@ -78,3 +78,12 @@ test "a bar shows the spare sugar, or the shortfall" {
   expect [easy, lean].map(ahead => row(ahead, 190).map(run => run.text).join(""))
     == [" 9 ▓▓■■■■■■■■·····        50       ", "10 ▓▓■■■■■■■■■■■■■××××   -40    3/5"]
 }
+
+test "only a shortfall and a harvest with a small tomato are red" {
+  (short_by, too_small) = (each(0, 1), each(0, 1))
+  sale = Sale { sold: 3, too_small }
+  ahead = Forecast { week: 9, supply: 100, need: 100 + short_by, subject_need: 0, sale }
+  red = row(ahead, 101).filter(run => run.style.color is :red).map(run => run.text).join("")
+  expect red.contains(" {-short_by}") == (short_by > 0)
+  expect red.contains("3/") == (too_small > 0)
+}

@@ -15,8 +15,8 @@ test "it covers seven weeks, and stops with the season" {
 }
 
 test "the first two weeks come true for a player who does as it assumes" {
-  var game = wild_until(each(1, 2, 3), each(1, 8, 14, 25))
-  predicted = forecasts(game)
+  var game = wild_until(each(1, 2, 3), each(1..=25))
+  (predicted, subject) = (forecasts(game), game.plant.question())
   game.keep_the_rest()
   for ahead in predicted[..2] {
     stored = game.plant.ledger.stored
@@ -24,6 +24,7 @@ test "the first two weeks come true for a player who does as it assumes" {
     news = game.last_week else panic("a week has passed")
     expect ahead.supply == stored + news.report.made.sum()
     expect ahead.need == news.report.needs.sum() and ahead.sale == news.sale
+    expect ahead.subject_need == if subject is some(at) { news.report.needs[at] } else { 0 }
     while game.plant.question() is some(at) {
       game.decide(neighbor.rule_of_thumb(game.plant.parts[at], game.week))
     }

@@ -202,6 +202,14 @@ test "a new leaf's card counts the leaves that it really shades" {
   })
 }
 
+test "a side shoot's card says what it will cost and bear" {
+  said = card_text(screen_after("k"))
+  expect said.starts_with("It needs 40 sugar a week for 4 weeks.")
+  expect said.ends_with(
+    "k keep for 3 leaves and a cluster t thin it to 1 leaf, in 1 week p pinch it off"
+  )
+}
+
 test "a cluster's card gives the week that it will be picked, and the price then" {
   play_at_random(each(1, 2, 3), (game, screen) => {
     if game.plant.question() is some(at) and game.plant.parts[at].organ is :cluster(cluster) {
@@ -284,6 +292,34 @@ test "the news says how short the week was, or what the roots took" {
 
     expect screen.contains("\nWeek {game.week - 1}: {summary}")
   })
+}
+
+test "the outlook's rows are the forecasts for the vine as it is now" {
+  play_at_random(each(1, 2, 3), (game, screen) => {
+    for offset, ahead in outlook.forecasts(game) {
+      row = screen.lines()[12 + offset].split_text("│").list()[1].words().list()
+      picked = ahead.sale.sold + ahead.sale.too_small
+      harvest = if picked > 0 { " {ahead.sale.sold}/{picked}" } else { "" }
+      expect row[0] == "{game.week + offset}"
+      expect row[2..].join(" ") == "{ahead.supply - ahead.need}{harvest}"
+    }
+  })
+}
+
+test "a player who does just as the neighbor does has a dead heat" {
+  var state = App.new(1), session = ui.Session.new((80, 24))
+  while not state.game.is_over() {
+    key = if state.game.plant.question() is some(at) {
+      key_for(neighbor.rule_of_thumb(state.game.plant.parts[at], state.game.week))
+    } else {
+      ' '
+    }
+
+    session.send_keys("{key}")
+    _ = render(edit session, edit state)
+  }
+
+  expect render(edit session, edit state).contains("A dead heat")
 }
 
 test "the result keeps the three crops apart" {
