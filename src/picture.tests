@@ -28,6 +28,18 @@ test "the part that's being decided is always in view" {
   }
 }
 
+test "the arrow is level with the part that's being decided, and points in from its side" {
+  for plant in wild_vines() {
+    subject = plant.parts[plant.question() else panic("each of these vines has a question")]
+    line = drawn(plant, 80).lines()[80 - pot.size - 2 * subject.place.height].char_list()
+    if joint_of(subject).is_left {
+      expect line[..columns / 2].has('►')
+    } else {
+      expect line[columns / 2..].has('◄')
+    }
+  }
+}
+
 test "every flower and tomato is drawn, and none hides another" {
   for plant in wild_vines() {
     screen = drawn(plant, 80)
@@ -50,4 +62,22 @@ test "a kept, a thinned and a pinched leaf look different" {
 test "only a tomato that would sell is drawn red" {
   expect tomato_look(100) == ("●", colored(196))
   expect tomato_look(each(0..100)) != tomato_look(100)
+}
+
+test "the picture has a red tomato for each one that's full size" {
+  var seen = 0
+  for plant in wild_vines() {
+    var frame = Frame.new((columns, 80))
+    draw(edit frame, plant, -pot.size)
+    red = frame.runs()
+      .sum(row => row.sum(run => if run.style == colored(196) { run.text.count("●") } else { 0 }))
+    expect red == plant.parts.sum(one => match one.organ {
+      :cluster(cluster) => cluster.tomatoes.count(size => size == 100)
+      else => 0
+    })
+
+    seen += red
+  }
+
+  expect seen > 0
 }
