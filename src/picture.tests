@@ -81,3 +81,10 @@ test "the picture has a red tomato for each one that's full size" {
 
   expect seen > 0
 }
+
+test "a tomato that's one unit short isn't drawn red" {
+  var drawing = Sketch.new(), frame = Frame.new((columns, 2))
+  draw_tomatoes(edit drawing, Joint { is_left: false, out: 0, up: 0 }, Cluster { tomatoes: [99] })
+  drawing.paint(edit frame, -1)
+  expect frame.runs()[1].first_where(run => run.text == "●")?.style == colored(214)
+}
