@@ -83,19 +83,21 @@ fn Cluster.needs(self, age: Size) -> List<Sugar> {
   })
 }
 
-// The tomatoes grow by `meal` between them. None shrinks, and none grows past full size.
-pub spec fn is_swollen(before: [Sugar], meal: Int, after: [Sugar]) -> Bool {
-  after.size == before.size
-    and after.sum() == before.sum() + meal
-    and every position, size in before { size <= after[position] <= full_tomato }
+// The tomatoes share `meal` by their needs, and grow by that much between them. None shrinks, and
+// none grows past full size.
+pub spec fn is_swollen(before: Cluster, age: Size, meal: Sugar, after: [Sugar]) -> Bool {
+  shares = sugar.share(meal, before.needs(age))
+  after.size == before.tomatoes.size
+    and shares.size == after.size
+    and after.sum() == before.tomatoes.sum() + meal
+    and every position, size in before.tomatoes {
+      after[position] == size + shares[position] and after[position] <= full_tomato
+    }
 }
 
 fn Cluster.swell(edit self, age: Size, meal: Sugar) {
   proved require meal <= @needs(age).sum()
-  claim is_swollen(old @tomatoes, meal, @tomatoes)
-  claim every position, share in sugar.share(meal, (old self).needs(age)) {
-    @tomatoes[position] == (old @tomatoes)[position] + share
-  }
+  claim is_swollen(old self, age, meal, @tomatoes)
 
   for position, share in sugar.share(meal, @needs(age)) { @tomatoes[position] += share }
 }
@@ -113,7 +115,7 @@ pub fn Part.need(self) -> Sugar {
 }
 
 // A living part is a week older, and bigger by just what it drew, unless that was a leaf's upkeep.
-pub spec fn is_grown(before: Part, meal: Int, after: Part) -> Bool {
+pub spec fn is_grown(before: Part, meal: Sugar, after: Part) -> Bool {
   if before.organ is :removed { return after == before }
 
   after.place == before.place
@@ -122,7 +124,7 @@ pub spec fn is_grown(before: Part, meal: Int, after: Part) -> Bool {
       (:leaf(was), :leaf(now)) => now.max_size == was.max_size
         and now.size == was.size + if before.age < unfolding_weeks { meal } else { 0 }
       (:shoot(was), :shoot(now)) => now.max_nodes == was.max_nodes and now.eaten == was.eaten + meal
-      (:cluster(was), :cluster(now)) => is_swollen(was.tomatoes, meal, now.tomatoes)
+      (:cluster(was), :cluster(now)) => is_swollen(was, before.age, meal, now.tomatoes)
       else => false
     }
 }

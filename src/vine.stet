@@ -161,7 +161,7 @@ pub spec fn is_harvest(before: [Part], shares: [Sugar], picked: [Sugar]) -> Bool
     earlier = picked.size - cluster.tomatoes.size
     earlier >= 0
       and shares.get(at) is some(share)
-      and part.is_swollen(cluster.tomatoes, share, picked[earlier..])
+      and part.is_swollen(cluster, last.age, share, picked[earlier..])
       and is_harvest(before[..at], shares, picked[..earlier])
   } else {
     is_harvest(before[..at], shares, picked)
