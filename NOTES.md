@@ -23,5 +23,7 @@
 - A tomato is full size at 100 sugar. A cluster is picked after seven weeks, whatever its size, and one that isn't ripe when the season ends earns nothing.
 - A cluster's tomatoes share its sugar by their needs too. Those at the tip ask for a little less, so they're the first to end up small.
 - A cluster can be thinned only in the week that it flowers, and no decision can be undone.
+- Each week, clusters come up after the leaves and shoots. Nothing comes up once the last week has passed.
+- If two clusters will ripen together, "the next cluster" is the one that came up first.
 - A tomato fetches 40 cents in week 18, and 4 cents more for each week before or after.
 - Nothing is saved, so quitting ends the season.
