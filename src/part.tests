@@ -36,6 +36,13 @@ test "a mild shortage costs the tomatoes at the tip" {
   expect cluster.tomatoes()[0] == 100 and cluster.tomatoes()[6] < 100
 }
 
+test "a cluster that ends one unit short loses the tomato at its tip" {
+  var cluster = new_part(:cluster(Cluster.new(4)))
+  _ = cluster.live(5, 100)
+  for _ in 0..2 { cluster.grow(cluster.need() - 1) }
+  expect cluster.tomatoes() == [100, 100, 100, 99]
+}
+
 test "all that a cluster draws ends up in its tomatoes" {
   var cluster = new_part(:cluster(Cluster.new(each(1..=7))))
   meals = cluster.live(ripening_weeks, each(0, 13, 50, 99))
