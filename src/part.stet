@@ -71,7 +71,9 @@ table appetite(age: Size) -> Sugar {
 claim every age: Size { appetite(age) <= appetite(hungriest_age) }
 
 // A tomato's size is the sugar that it has drawn. The one nearest the stem comes first.
-pub data Cluster { tomatoes: List<Sugar> }
+pub type Cluster { pub readonly tomatoes: List<Sugar> }
+  // No tomato is bigger than one that's nearer the stem, so a shortage costs those at the tip.
+  claim every at in 1..@tomatoes.size { @tomatoes[at] <= @tomatoes[at - 1] }
 
 pub fn Cluster.new(flowers: Size) -> Cluster { Cluster { tomatoes: List.filled(flowers, 0) } }
 

@@ -83,8 +83,18 @@ test "the picture has a red tomato for each one that's full size" {
 }
 
 test "a tomato that's one unit short isn't drawn red" {
+  var bearer = Part {
+    place: part.Place { lane: :middle, height: 1 },
+    organ: :cluster(Cluster.new(1)),
+  }
+
+  for _ in 0..5 { bearer.grow(bearer.need()) }
+  bearer.grow(bearer.need() - 1)
+  :cluster(cluster) = bearer.organ else panic("it hasn't been picked")
+  expect cluster.tomatoes == [99]
+
   var drawing = Sketch.new(), frame = Frame.new((columns, 2))
-  draw_tomatoes(edit drawing, Joint { is_left: false, out: 0, up: 0 }, Cluster { tomatoes: [99] })
+  draw_tomatoes(edit drawing, Joint { is_left: false, out: 0, up: 0 }, cluster)
   drawing.paint(edit frame, -1)
   expect frame.runs()[1].first_where(run => run.text == "●")?.style == colored(214)
 }
