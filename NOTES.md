@@ -15,6 +15,7 @@
 
 ## Other rules that a player would notice
 - The vine stores at most 200 sugar. The roots take any more that's spare, and it counts as used.
+- In a shortage, the units that can't be split go to the oldest parts, and within a cluster to the tomatoes nearest the stem.
 - A grown leaf's upkeep is a need like any other, and takes its share of a shortage. Going without it does the leaf no harm.
 - The main stem can't be pruned. It adds a node a week, or fewer in a shortage. Each node has a leaf, and either a side shoot (every third) or a cluster of 4 to 7 flowers.
 - A side shoot stops after three leaves and a cluster, and doesn't branch.

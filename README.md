@@ -24,7 +24,7 @@ The outlook shows the next seven weeks' sugar, and how many tomatoes should sell
 ## What's proved
 These hold for every seed, whatever you choose.
 - **The accounts.** Sugar made always equals sugar used plus sugar stored, in whole units. Each week adds to those totals just what the leaves made, and what the parts and the roots drew.
-- **Sharing.** With enough sugar, every part's share is what it needs. With too little, all of it is shared out, and each share is less than one unit from its exact proportion. A cluster's tomatoes share its sugar in the same way. How much each one needs is only tested.
+- **Sharing.** With enough sugar, every part's share is what it needs. With too little, all of it is shared out, and each share is less than one unit from its exact proportion. A cluster's tomatoes share its sugar in the same way, and none is ever bigger than one that's nearer the stem. How much each one needs is only tested.
 - **Growth.** Each shoot, unfolding leaf and tomato grows by just its share. A tomato starts from nothing, and never passes full size. A new cluster has all the flowers that the week's luck brought, from 4 to 7. Which parts a shoot puts out, and when and where, is only tested.
 - **Removal.** A part that's pinched or picked is removed, stays removed, makes and draws nothing, and never comes up for a decision.
 - **The harvest.** A cluster is picked after its seventh week. What goes to market is every tomato of those clusters, at the size that it grew to, and nothing else. You're paid the week's price for each full-size one and nothing for the rest, and the counts of sold and small ones agree. The prices are only tested.

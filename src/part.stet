@@ -101,7 +101,15 @@ fn Cluster.swell(edit self, age: Size, meal: Sugar) {
   proved require meal <= @needs(age).sum()
   claim is_swollen(old self, age, meal, @tomatoes)
 
-  for position, share in sugar.share(meal, @needs(age)) { @tomatoes[position] += share }
+  needs = @needs(age)
+  shares = sugar.share(meal, needs)
+  prove every at in 1..@tomatoes.size {
+    @tomatoes[at] + shares[at] <= @tomatoes[at - 1] + shares[at - 1]
+  } by {
+    sugar.lead_is_kept(shares, meal, needs, at, @tomatoes[at - 1] - @tomatoes[at])
+  }
+
+  for position, share in shares { @tomatoes[position] += share }
 }
 
 // ---- Any part

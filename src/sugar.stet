@@ -52,8 +52,19 @@ pub spec fn is_fair(shares: [Sugar], supply: Int, needs: [Sugar]) -> Bool {
     and every at in 0..needs.size { -demand < shares[at] * demand - supply * needs[at] < demand }
 }
 
+// No share is rounded up while an earlier one is rounded down.
+pub spec fn favors_the_first(shares: [Sugar], supply: Int, needs: [Sugar]) -> Bool {
+  demand = needs.sum()
+  every later, rounded in shares {
+    if rounded * demand > supply * needs[later] {
+      every at in 0..later { shares[at] * demand >= supply * needs[at] }
+    }
+  }
+}
+
 pub fn share(supply: Sugar, needs: [Sugar]) -> List<Sugar> {
   claim is_fair(result, supply, needs)
+  claim favors_the_first(result, supply, needs)
 
   // Rounding never gives a part more than it asked for.
   claim every at in 0..needs.size { result[at] <= needs[at] }
@@ -61,16 +72,38 @@ pub fn share(supply: Sugar, needs: [Sugar]) -> List<Sugar> {
   demand = needs.sum()
   if supply >= demand { return copy needs }
 
-  // Each share is rounded down, and the fraction is carried to the next, so that no unit is lost.
-  var shares = List<Sugar>(), fraction = 0
-  for at, need in needs {
-    invariant 0 <= fraction < demand
-    invariant shares.sum() * demand + fraction == supply * needs[..at].sum()
+  // Rounding every share down would leave some units over, so the first ones are rounded up.
+  rounded_down = needs.map(need => supply * need / demand)
+  fractions = needs.map(need => supply * need % demand)
+  var shares = List<Sugar>(), odd_units = supply - rounded_down.sum()
+  prove rounded_down.sum() * demand + fractions.sum() == supply * needs.sum()
+  for at, fraction in fractions {
+    invariant shares.sum() + rounded_down[at..].sum() + odd_units == supply
+    invariant odd_units >= 0 and odd_units * demand <= fractions[at..].sum()
+    invariant every done, given in shares {
+      given == rounded_down[done] or (fractions[done] > 0 and given == rounded_down[done] + 1)
+    }
 
-    exact = supply * need + fraction
-    shares.push(exact / demand)
-    fraction = exact % demand
+    invariant if odd_units > 0 {
+      every done, given in shares { given * demand >= supply * needs[done] }
+    }
+
+    invariant favors_the_first(shares, supply, needs)
+
+    extra = if odd_units > 0 and fraction > 0 { 1 } else { 0 }
+    shares.push(rounded_down[at] + extra)
+    odd_units -= extra
   }
 
   shares
+}
+
+// If a part wouldn't overtake the one before it with every need met, it doesn't in a shortage.
+pub proof fn lead_is_kept(shares: [Sugar], supply: Sugar, needs: [Sugar], at: Int, lead: Int) {
+  require is_fair(shares, supply, needs), favors_the_first(shares, supply, needs)
+  require 1 <= at < needs.size, lead >= 0, needs[at] - needs[at - 1] <= lead
+  claim shares[at] - shares[at - 1] <= lead
+
+  demand = needs.sum()
+  prove if supply < demand { supply * needs[at] - supply * needs[at - 1] <= lead * demand }
 }

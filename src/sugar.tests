@@ -9,9 +9,10 @@ test "a shortage is shared in proportion" {
   expect share(0, [4, 9]) == [0, 0]
 }
 
-test "units that can't be split are still handed out" {
-  expect share(10, [7, 7, 7]) == [3, 3, 4]
-  expect share(1, [1, 1, 0]) == [0, 1, 0]
+test "units that can't be split go to the first shares that aren't whole" {
+  expect share(10, [7, 7, 7]) == [4, 3, 3]
+  expect share(1, [1, 1, 0]) == [1, 0, 0]
+  expect share(3, [0, 4, 1, 1]) == [0, 2, 1, 0]
 }
 
 test "spare sugar is stored, and covers a lean week" {
