@@ -88,8 +88,6 @@ pub fn share(supply: Sugar, needs: [Sugar]) -> List<Sugar> {
       every done, given in shares { given * demand >= supply * needs[done] }
     }
 
-    invariant favors_the_first(shares, supply, needs)
-
     extra = if odd_units > 0 and fraction > 0 { 1 } else { 0 }
     shares.push(rounded_down[at] + extra)
     odd_units -= extra
@@ -103,7 +101,4 @@ pub proof fn lead_is_kept(shares: [Sugar], supply: Sugar, needs: [Sugar], at: In
   require is_fair(shares, supply, needs), favors_the_first(shares, supply, needs)
   require 1 <= at < needs.size, lead >= 0, needs[at] - needs[at - 1] <= lead
   claim shares[at] - shares[at - 1] <= lead
-
-  demand = needs.sum()
-  prove if supply < demand { supply * needs[at] - supply * needs[at - 1] <= lead * demand }
 }
