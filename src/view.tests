@@ -210,6 +210,17 @@ test "a side shoot's card says what it will cost and bear" {
   )
 }
 
+test "a side shoot in the last weeks doesn't promise a cluster" {
+  var state = App.new(1), session = ui.Session.new((80, 24)), last_card = ""
+  for key in "kkkkkkkkk\r ".repeat(season.weeks).chars {
+    session.send_keys("{key}")
+    screen = render(edit session, edit state)
+    if state.game.week >= 22 and screen.contains("A side shoot") { last_card = card_text(screen) }
+  }
+
+  expect last_card.contains("It's too late for it to ripen a cluster. k keep it for its leaves t")
+}
+
 test "a cluster's card gives the week that it will be picked, and the price then" {
   play_at_random(each(1, 2, 3), (game, screen) => {
     if game.plant.question() is some(at) and game.plant.parts[at].organ is :cluster(cluster) {
