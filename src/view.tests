@@ -221,6 +221,41 @@ test "a side shoot in the last weeks doesn't promise a cluster" {
   expect last_card.contains("It's too late for it to ripen a cluster. k keep it for its leaves t")
 }
 
+// What the shoot at `at` has put out by the season's end, if all is kept and sugar never runs
+// short.
+fn borne_at_best(game: Season, at: Size) -> List<Part> {
+  var plant = copy game.plant
+  for _ in game.week..=season.weeks {
+    plant.keep_the_rest()
+    _ = plant.pass_week(sun: 100_000, flowers: 4)
+  }
+
+  base = plant.parts[at].place
+  plant.parts.filter(
+    one => one.place.lane == base.lane and 1 <= one.place.height - base.height <= 4
+  )
+}
+
+test "a side shoot's card offers a cluster only if there's time to pick it" {
+  var weeks_seen = Set<Int>()
+  for seed in 1..=6 {
+    play_at_random(u32(seed), (game, screen) => {
+      if game.plant.question() is some(at) and game.plant.parts[at].organ is :shoot(_) {
+        (said, borne) = (card_text(screen), borne_at_best(game, at))
+        is_picked = borne.any(one => one.organ is :removed)
+        leaves = borne.count(one => one.organ is :leaf(_))
+        expect said.contains("too late") == not is_picked
+        expect said.contains("and a cluster") == is_picked
+        if is_picked { expect said.contains("keep for {leaves} leaves") }
+        weeks_seen.add(game.week)
+      }
+    })
+  }
+
+  // These are on either side of the limit.
+  expect weeks_seen.has(17) and weeks_seen.has(18)
+}
+
 test "a cluster's card gives the week that it will be picked, and the price then" {
   play_at_random(each(1, 2, 3), (game, screen) => {
     if game.plant.question() is some(at) and game.plant.parts[at].organ is :cluster(cluster) {
