@@ -10,7 +10,7 @@ const nodes_per_side_shoot = 3
 
 // A side shoot has one cluster, and a leaf at each of its other nodes.
 pub const side_shoot_nodes = 4
-const side_cluster_node = 3
+pub const side_cluster_node = 3
 
 // A part keeps its position in `parts` for the whole season, even after it's removed.
 pub type Vine { pub readonly parts: List<Part>, pub readonly ledger: Ledger }

@@ -34,14 +34,7 @@ pub fn question(game: Season, subject: Part) -> Question {
       thin: "it to half its size",
       pinch: "it off",
     }
-    :shoot(_) => Question {
-      title: "A side shoot",
-      facts: "It needs {part.node_cost} sugar a week for {vine.side_shoot_nodes} weeks. "
-        + "Its leaves reach the light beside the main stem.",
-      keep: "for {vine.side_shoot_nodes - 1} leaves and a cluster",
-      thin: "it to 1 leaf, in 1 week",
-      pinch: "it off",
-    }
+    :shoot(_) => shoot_question(game.week)
     :cluster(cluster) => cluster_question(cluster, game.week, subject.ripe_week(game.week))
     :removed => panic("a removed part never comes up for a decision")
   }
@@ -59,6 +52,29 @@ fn leaf_facts(game: Season, leaf: Part) -> Text {
   made = light.sugar_made(leaf, parts, season.sun(game.week, game.sky(game.week)))
   "It's {leaf.age} weeks old, and gets {lit}% of the light. "
     + "This week it makes {made} sugar and needs {leaf.need()}."
+}
+
+fn shoot_question(week: Size) -> Question {
+  // At best, a shoot adds a node a week.
+  flowering_week = week + vine.side_cluster_node
+  can_ripen = flowering_week + part.ripening_weeks - 1 <= season.weeks
+  prospect = if can_ripen {
+    "Its leaves reach the light beside the main stem."
+  } else {
+    "It's too late for it to ripen a cluster."
+  }
+
+  Question {
+    title: "A side shoot",
+    facts: "It needs {part.node_cost} sugar a week for {vine.side_shoot_nodes} weeks. {prospect}",
+    keep: if can_ripen {
+      "for {vine.side_shoot_nodes - 1} leaves and a cluster"
+    } else {
+      "it for its leaves"
+    },
+    thin: "it to 1 leaf, in 1 week",
+    pinch: "it off",
+  }
 }
 
 fn cluster_question(cluster: Cluster, week: Size, ripe_week: Size) -> Question {
