@@ -14,11 +14,11 @@ test "it covers seven weeks, and stops with the season" {
   expect forecasts(wild_until(1, 27)).is_empty()
 }
 
-test "the first two weeks come true for a player who does as it assumes" {
-  var game = wild_until(each(1, 2, 3), each(1..=25))
+// Plays on as the outlook assumes, and compares this many of its weeks with what happens.
+fn check_forecasts(take game: Season, count: Size) {
   (predicted, subject) = (forecasts(game), game.plant.question())
   game.keep_the_rest()
-  for ahead in predicted[..2] {
+  for ahead in predicted[..count] {
     stored = game.plant.ledger.stored
     game.pass_week()
     news = game.last_week else panic("a week has passed")
@@ -29,6 +29,23 @@ test "the first two weeks come true for a player who does as it assumes" {
       game.decide(neighbor.rule_of_thumb(game.plant.parts[at], game.week))
     }
   }
+}
+
+test "the first two weeks come true for a player who does as it assumes" {
+  check_forecasts(wild_until(each(1, 2, 3), each(1..=25)), 2)
+}
+
+fn seed_with_fair_weeks(first: Size, last: Size) -> u32 {
+  weeks = List.filled_by(last - first + 1, offset => first + offset)
+  var seed: u32 = 0
+  while weeks.any(week => Season.new(seed).sky(week) is not :fair) { seed += 1 }
+  seed
+}
+
+test "the later weeks come true too, if they're fair" {
+  week = each(1..=24)
+  last = min(week + 6, 26)
+  check_forecasts(wild_until(seed_with_fair_weeks(week + 2, last), week), last - week + 1)
 }
 
 test "it shows today's flowers drawing hardest four weeks from now" {
