@@ -22,6 +22,12 @@ test "a tomato draws hardest four weeks after it flowers, and stops at full size
   expect flower.live(7, 100) == [4, 7, 13, 23, 32, 21, 0]
 }
 
+test "a tomato that's behind asks for more in its last two weeks" {
+  var flower = new_part(:cluster(Cluster.new(1)))
+  _ = flower.live(5, 0)
+  expect flower.live(2, 100) == [28, 18]
+}
+
 test "every tomato of a well-fed cluster reaches full size in time" {
   flowers = each(1..=7)
   var cluster = new_part(:cluster(Cluster.new(flowers)))
@@ -60,6 +66,12 @@ test "a leaf that went short stays small" {
   _ = leaf.live(3, 100)
   expect leaf.organ == :leaf(Leaf { size: 22 })
   expect leaf.need() == 7  // Its upkeep is rounded up.
+}
+
+test "a grown leaf's upkeep is 30% of its size, rounded up" {
+  size = each(1..=40)
+  leaf = Part { ..new_part(:leaf(Leaf { size })), age: 2 }
+  expect 0 <= 100 * leaf.need() - 30 * size < 100
 }
 
 test "a leaf comes up again at 8 weeks old, and every 4 after that" {

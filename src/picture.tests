@@ -59,6 +59,14 @@ test "a kept, a thinned and a pinched leaf look different" {
   expect Set.of(screens).size == 3
 }
 
+test "a leaf darkens in the shade, and yellows as it ages there" {
+  young = Part { place: part.Place { lane: :middle, height: 1 }, organ: :leaf(Leaf { size: 40 }) }
+  canopy = List.filled(3, Part { ..young, place: part.Place { lane: :middle, height: 2 } })
+  expect natural_style(young, []) == colored(76)
+  expect natural_style(young, canopy) == colored(34)
+  expect natural_style(Part { ..young, age: 16 }, canopy) == colored(136)
+}
+
 test "only a tomato that would sell is drawn red" {
   expect tomato_look(100) == ("●", colored(196))
   expect tomato_look(each(0..100)) != tomato_look(100)

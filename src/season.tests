@@ -13,6 +13,12 @@ test "the sun follows the calendar and the sky" {
   expect Sky.all.map(sky => sun(14, sky)) == [120, 100, 80]
 }
 
+test "the days lengthen until midsummer, and shorten at the same pace" {
+  week = each(2..=14)
+  expect sun(week - 1, :fair) <= sun(week, :fair)
+  expect sun(28 - week, :fair) == sun(week, :fair)
+}
+
 test "a week waits for its decisions" {
   var game = Season.new(1)
   game.decide(:keep)

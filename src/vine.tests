@@ -47,6 +47,15 @@ test "a well-fed vine adds a node a week to each shoot" {
   expect vine.sketch(:left) == "S6 L7 L8"
 }
 
+test "side shoots take the lanes by turns, so they never overlap" {
+  var vine = Vine.new()
+  _ = vine.grow_wild(26, 1)
+  shoots = part.Lane.all.map(
+    lane => vine.sketch(lane).words().filter(word => word.starts_with("S")).join(" ")
+  )
+  expect shoots == ["S6 S12 S18 S24", "S0", "S3 S9 S15 S21 S27"]
+}
+
 test "a cluster is picked seven weeks after it appears" {
   var vine = Vine.new()
   picked = vine.grow_wild(8, 2).map(report => report.picked)
