@@ -28,6 +28,10 @@ test "a tomato that's behind asks for more in its last two weeks" {
   expect flower.live(2, 100) == [28, 18]
 }
 
+test "each tomato asks for 2% less for each place that it is from the stem" {
+  expect Cluster.new(7).needs(hungriest_age) == [32, 31, 30, 30, 29, 28, 28]
+}
+
 test "every tomato of a well-fed cluster reaches full size in time" {
   flowers = each(1..=7)
   var cluster = new_part(:cluster(Cluster.new(flowers)))
