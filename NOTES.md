@@ -1,7 +1,9 @@
 # Notes
 
 ## Open questions
-- Should a full-size tomato that's still on the vine when the season ends be paid for? One that flowers in week 21 can reach full size in week 26, a week before its cluster ripens. Rule 4 says to pay for it, the rule on picking says not to, and SPEC.md allows either. Today it earns nothing, and its card warns that it can't ripen.
+- Should a full-size tomato that's still on the vine when the season ends be paid for? One that flowers in week 21 can reach full size in week 26, a week before its cluster ripens. That happens in about three seasons in four, if a well-tended vine keeps that week's flowers. SPEC.md allows either. Today it's drawn red and earns nothing, and its card warns that it can't ripen. The alternative is to pick every full-size tomato after week 26.
+- Should a tomato lose its whole price for want of one unit? It never asks for more than it lacks, so a slight shortage in its last week can leave it at 99. With four flowers to a cluster, that's a third of those that go unsold. SPEC.md's rules lead to this. The alternative is to let it hang for another week.
+- Should the game fit a terminal of fewer than 80 columns? Today the picture is cut off at the sides, so a side shoot's part and its arrow can be out of sight. The alternative is to pan toward that part.
 - SPEC.md's first line has each *new* leaf kept or removed, and its next has each *aging* leaf. Here a leaf comes up at both times.
 - SPEC.md doesn't say what thinning is. Here it takes one flower off a cluster, cuts a leaf in half, and stops a side shoot at its first leaf.
 
@@ -9,7 +11,7 @@
 1. The sugar that my vine has made always equals the sugar used plus the sugar stored, in whole units.
 2. When there's enough sugar, every part gets what it needs. When there's too little, they share all of it in proportion to their needs.
 3. A part that I've removed never makes or draws sugar again.
-4. The market pays for every tomato that reaches full size, and for no other.
+4. The market pays for every tomato that's picked at full size, and for no other. The first open question is about those that aren't picked.
 5. Every new shoot, leaf and cluster, and every aging leaf, waits for my decision before the vine grows on.
 6. A leaf shades only the leaves below it.
 

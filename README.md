@@ -19,7 +19,7 @@ It looks best at 80 by 24 or larger, in a font that has braille characters.
 | r, n | Replays the season or plants a new vine, once it's over |
 | ?, q | Explains the game, or quits |
 
-The outlook shows the next seven weeks' sugar, and how many tomatoes should sell in each. A little shortage does no harm, since tomatoes can catch up, but when the "sold" column turns red it's time to thin the new flowers.
+The outlook shows the next seven weeks' sugar, and how many tomatoes should sell in each. Tomatoes can catch up after a mild shortage, but even a slight one in their last week can leave them small. When the "sold" column turns red it's time to thin the new flowers.
 
 ## What's proved
 These hold for every seed, whatever you choose.
@@ -36,9 +36,9 @@ The proofs stop at the rules, and don't cover what the screen shows. They say wh
 
 ## What's only tested
 Besides what's named above:
-- That the cards, the heading, the news and the result agree with what the vine did or goes on to do, on every screen of three seasons that are played at random.
+- That the cards, the heading, the news and the result agree with what the vine did or goes on to do, on every screen of at least three seasons that are played at random. A side shoot's card is tested against what it would bear with sugar to spare.
 - That each key makes the choice that it stands for.
-- That the outlook's first two weeks come true, and that the screen shows its figures.
+- That the outlook comes true if the weather and the pruning are as it assumes, and that the screen shows its figures.
 - The picture, the layout, and putting the terminal back.
 - That the game is worth playing: neglect earns little, and going by the outlook beats the neighbor on average.
 
