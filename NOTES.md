@@ -1,31 +1,39 @@
 # Notes
 
 ## Open questions
-- Should a full-size tomato that's still on the vine when the season ends be paid for? One that flowers in week 21 can reach full size in week 26, a week before its cluster ripens. That happens in about three seasons in four, if a well-tended vine keeps that week's flowers. SPEC.md allows either. Today it's drawn red and earns nothing, and its card warns that it can't ripen. The alternative is to pick every full-size tomato after week 26.
-- Should a tomato lose its whole price for want of one unit? It never asks for more than it lacks, so a slight shortage in its last week can leave it at 99. With four flowers to a cluster, that's a third of those that go unsold. SPEC.md's rules lead to this. The alternative is to let it hang for another week.
-- Should the game fit a terminal of fewer than 80 columns? Today the picture is cut off at the sides, so a side shoot's part and its arrow can be out of sight. The alternative is to pan toward that part.
-- SPEC.md's first line has each *new* leaf kept or removed, and its next has each *aging* leaf. Here a leaf comes up at both times.
-- SPEC.md doesn't say what thinning is. Here it takes one flower off a cluster, cuts a leaf in half, and stops a side shoot at its first leaf.
+- Should a card warn of what a cut costs after the outlook's seven weeks? Its figure is the change in the outlook, as asked, so topping the vine in week 8 can show "+14 sold" though it gives up most of the later crop. Today only the help and the tip's own warning say so.
 
 ## Rules that must always hold
 1. The sugar that my vine has made always equals the sugar used plus the sugar stored, in whole units.
 2. When there's enough sugar, every part gets what it needs. When there's too little, they share all of it in proportion to their needs.
-3. A part that I've removed never makes or draws sugar again.
-4. The market pays for every tomato that's picked at full size, and for no other. The first open question is about those that aren't picked.
-5. Every new shoot, leaf and cluster, and every aging leaf, waits for my decision before the vine grows on.
+3. A part that I've removed never makes or draws sugar again. Nor does the main stem, once I've pinched its tip.
+4. The market pays for every tomato that's picked at full size, and for no other.
+5. Every new shoot, leaf and cluster, and every aging leaf, waits for my decision before the vine grows on, unless it goes with a side shoot that I pinch off.
 6. A leaf shades only the leaves below it.
+7. Nothing lives on a side shoot that I've pinched off.
+8. Looking changes nothing: a walk without cuts or answers leaves the season as it was.
+9. The change that a card promises for a cut is exactly what the outlook shows once I make it.
 
 ## Other rules that a player would notice
 - The vine stores at most 200 sugar. The roots take any more that's spare, and it counts as used.
 - In a shortage, the units that can't be split go to the oldest parts, and within a cluster to the tomatoes nearest the stem.
 - A grown leaf's upkeep is a need like any other, and takes its share of a shortage. Going without it does the leaf no harm.
-- The main stem can't be pruned. It adds a node a week, or fewer in a shortage. Each node has a leaf, and either a side shoot (every third) or a cluster of 4 to 7 flowers.
+- Until it's topped, the main stem adds a node a week, or fewer in a shortage. Each node has a leaf, and either a side shoot (every third) or a cluster of 4 to 7 flowers.
 - A side shoot stops after three leaves and a cluster, and doesn't branch. From week 18, its card warns that the cluster can't ripen.
 - A leaf unfolds for two weeks, and stays small if it goes short then. It fades after five weeks, and comes up again at eight weeks old and every four after that.
 - A leaf shades those below it twice as much if they're in its own lane: left, middle or right.
-- A tomato is full size at 100 sugar. A cluster is picked after seven weeks, whatever its size, and one that isn't ripe when the season ends earns nothing.
+- A tomato is full size at 100 sugar. A cluster is picked after seven weeks, whatever its size, so a tomato at 99 earns nothing. Nor does a full-size one whose cluster isn't ripe when the season ends.
 - A cluster's tomatoes share its sugar by their needs too. Those at the tip ask for a little less, so they're the first to end up small.
-- A cluster can be thinned only in the week that it flowers, and no decision can be undone.
+- Any living part can be cut in any week, and no cut can be undone. A cut never makes a part wait for a decision.
+- Thinning answers a waiting leaf's or shoot's question. A waiting cluster goes on waiting until it's kept or pinched.
+- Tomatoes that are cut off count as neither sold nor too small, and their sugar stays used.
+- A leaf can be halved again and again, rounding down, until it's a fortieth of a full leaf.
+- A thinned side shoot stops at the nodes that it has, and draws nothing more even if it was halfway to another. One with no nodes grows on to its first. Thinning isn't offered where it would change nothing.
+- A walk goes from the ground up, then left, middle, right, with a leaf before its cluster. A side shoot counts on its own side at the height where it joins. The tip is last, and once it's pinched it's no longer on the walk.
+- On a walk, c goes to the first cluster beyond the arrow, whatever part that's at.
+- Enter with nothing waiting, and Space with something waiting, do nothing, and so don't end a walk.
+- A side shoot's card counts flowers as tomatoes. A cut that leaves the outlook's total as it is shows "+0 sold".
+- Below 80 by 24, the screen says that the game wants that size, and play goes on. The picture doesn't pan sideways.
 - Each week, clusters come up after the leaves and shoots. Nothing comes up once the last week has passed.
 - If two clusters will ripen together, "the next cluster" is the one that came up first.
 - A tomato fetches 40 cents in week 18, and 4 cents more for each week before or after.
