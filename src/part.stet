@@ -9,8 +9,17 @@ pub data Place { lane: Lane, height: Size }
 
 pub type Organ = leaf(Leaf) | shoot(Shoot) | cluster(Cluster) | removed
 
-// An age is in weeks.
-pub data Part { place: Place, organ: Organ, age: Size = 0, is_undecided: Bool = true }
+// The main stem's position among the vine's parts.
+pub const main_stem = 0
+
+// An age is in weeks. `parent` is the position of the shoot that put this part out.
+pub data Part {
+  place: Place,
+  organ: Organ,
+  parent: Size = main_stem,
+  age: Size = 0,
+  is_undecided: Bool = true,
+}
 
 pub type Choice = keep | thin | pinch
 
@@ -44,7 +53,14 @@ pub data Shoot { eaten: Sugar = 0, max_nodes: Size? }
 
 pub fn Shoot.nodes(self) -> Int { @eaten / node_cost }
 
+// A shoot that's cut short may be partway to a node that it will never reach.
+pub fn Shoot.is_stopped(self) -> Bool { @max_nodes is some(limit) and @nodes() >= limit }
+
+// Where thinning would stop it.
+pub fn Shoot.thinned_nodes(self) -> Size { max(@nodes(), 1) }
+
 fn Shoot.need(self) -> Sugar {
+  if @is_stopped() { return 0 }
   max_nodes = @max_nodes else return node_cost
   min(node_cost, max_nodes * node_cost - @eaten)
 }
@@ -164,16 +180,19 @@ pub fn Part.grow(edit self, meal: Sugar) {
 // The week in which this cluster will be picked, given the one that's about to pass.
 pub fn Part.ripe_week(self, week: Size) -> Int { week + ripening_weeks - 1 - @age }
 
-// A cluster's last flower can only be pinched off, and a shoot can only be stopped while it's a
-// bud.
+// A cluster's last flower can only be pinched off, and a side shoot can only be stopped short of
+// where it would stop anyway.
 pub fn Part.can_thin(self) -> Bool {
   claim if @organ is :leaf(leaf) { result == (leaf.size / 2 > 0) }
-  claim if @organ is :shoot(shoot) { result == (shoot.eaten < node_cost) }
+  claim if @organ is :shoot(shoot) {
+    result == (shoot.max_nodes is some(limit) and limit > 1 and shoot.eaten < limit * node_cost)
+  }
+
   claim if @organ is :cluster(cluster) { result == (cluster.tomatoes.size >= 2) }
 
   match @organ {
     :leaf(leaf) => leaf.size > 1
-    :shoot(shoot) => shoot.nodes() == 0
+    :shoot(shoot) => shoot.max_nodes is some(limit) and shoot.thinned_nodes() < limit
     :cluster(cluster) => cluster.tomatoes.size > 1
     :removed => false
   }
@@ -187,26 +206,33 @@ pub spec fn is_outcome(before: Part, choice: Choice, after: Part) -> Bool {
     :pinch => after == Part { ..settled, organ: :removed }
     :thin if not before.can_thin() => after == before
     :thin => is_thinned(before.organ, after.organ)
-      and after == Part { ..before, organ: after.organ, is_undecided: after.organ is :cluster(_) }
+      and after == Part {
+        ..before,
+        organ: after.organ,
+        is_undecided: before.is_undecided and after.organ is :cluster(_),
+      }
   }
 }
 
 spec fn is_thinned(before: Organ, after: Organ) -> Bool {
   match (before, after) {
     (:leaf(was), :leaf(now)) => now.size == was.size / 2 and now.max_size == was.max_size / 2
-    (:shoot(was), :shoot(now)) => now.eaten == was.eaten and now.max_nodes == 1
+    (:shoot(was), :shoot(now)) => now.eaten == was.eaten
+      and now.max_nodes is some(limit)
+      and limit == max(was.eaten / node_cost, 1)
     (:cluster(was), :cluster(now)) =>
       now.tomatoes.size == was.tomatoes.size - 1 and now.tomatoes.is_prefix_of(was.tomatoes)
     else => false
   }
 }
 
-// A cluster is thinned one flower at a time, so it stays undecided until it's kept or pinched.
+// A cluster is thinned one flower at a time, so one that's undecided stays so until it's kept or
+// pinched.
 pub fn Part.decide(edit self, choice: Choice) {
   claim is_outcome(old self, choice, self)
 
   if choice is :thin and not @can_thin() { return }
-  @is_undecided = choice is :thin and @organ is :cluster(_)
+  @is_undecided = @is_undecided and choice is :thin and @organ is :cluster(_)
   match choice {
     :keep => {}
     :thin => @thin()
@@ -217,7 +243,7 @@ pub fn Part.decide(edit self, choice: Choice) {
 fn Part.thin(edit self) {
   match edit @organ {
     :leaf(leaf) => leaf = Leaf { size: leaf.size / 2, max_size: leaf.max_size / 2 }
-    :shoot(shoot) => shoot.max_nodes = 1
+    :shoot(shoot) => shoot.max_nodes = shoot.thinned_nodes()
     :cluster(cluster) => _ = cluster.tomatoes.pop()
     :removed => {}
   }

@@ -108,3 +108,39 @@ test "a cluster is thinned a flower at a time, down to one" {
     expect cluster.tomatoes().size == flowers and cluster.is_undecided
   }
 }
+
+test "a growing shoot stops at the nodes that it has, even partway to another" {
+  var shoot = new_part(:shoot(Shoot { eaten: each(40..160), max_nodes: 4 }))
+  expect shoot.need() > 0 and shoot.can_thin()
+  shoot.decide(:thin)
+  expect shoot.need() == 0 and not shoot.can_thin()
+}
+
+test "a shoot that's thinned short of its first node grows on to it" {
+  var shoot = new_part(:shoot(Shoot { eaten: 25, max_nodes: 4 }))
+  shoot.decide(:thin)
+  expect not shoot.can_thin()
+  expect shoot.live(2, 100) == [15, 0]
+}
+
+expect not new_part(:shoot(Shoot { eaten: 160, max_nodes: 4 })).can_thin()
+
+test "thinning a swelling cluster takes its tip tomato, and raises no question" {
+  var cluster = new_part(:cluster(Cluster.new(4)))
+  _ = cluster.live(4, 100)
+  expect cluster.tomatoes() == [47, 43, 43, 42]
+  cluster.decide(:thin)
+  expect cluster.tomatoes() == [47, 43, 43] and not cluster.is_undecided
+}
+
+test "a leaf can be halved again and again, and still comes up at its usual age" {
+  var leaf = new_part(:leaf(Leaf {}))
+  _ = leaf.live(7, 100)
+  for size in [20, 10, 5, 2, 1, 1] {
+    leaf.decide(:thin)
+    expect leaf.organ == :leaf(Leaf { size, max_size: size }) and not leaf.is_undecided
+  }
+
+  _ = leaf.live(1, 100)
+  expect leaf.is_undecided
+}

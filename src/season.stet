@@ -66,6 +66,13 @@ pub fn Season.decide(edit self, choice: Choice) {
   @plant.decide(choice)
 }
 
+pub fn Season.tend(edit self, at: Size, choice: Choice) {
+  claim vine.is_tended(old @plant, at, choice, @plant)
+  claim identical(self, Season { ..old self, plant: @plant })
+
+  @plant.tend(at, choice)
+}
+
 pub fn Season.keep_the_rest(edit self) {
   claim vine.is_all_kept(old @plant, @plant)
   claim identical(self, Season { ..old self, plant: @plant })

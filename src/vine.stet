@@ -1,6 +1,6 @@
 // The whole plant, and what happens to it in a week.
 import ./light
-import ./part { Choice, Cluster, Leaf, Part, Place, Shoot }
+import ./part { Choice, Cluster, Leaf, Part, Place, Shoot, main_stem }
 import ./sugar { Ledger, Meal, Sugar }
 
 const seedling_nodes = 3
@@ -22,11 +22,32 @@ pub type Vine { pub readonly parts: List<Part>, pub readonly ledger: Ledger }
     if each.organ is :removed { not each.is_undecided }
   }
 
+  // Nothing lives on a side shoot that's been pinched off.
+  claim every each in @parts {
+    if each.organ is not :removed { is_attached(each, @parts) }
+  }
+
+  // Only the main stem climbs the middle lane, and only it has side shoots.
+  claim every at, each in @parts {
+    if each.organ is :shoot(_) {
+      each.parent == main_stem and (each.place.lane is :middle) == (at == main_stem)
+    }
+  }
+
   // The main stem comes first, and can't be pruned.
   claim @parts.size > 0
     and not @parts[0].is_undecided
     and @parts[0].organ is :shoot(stem)
     and stem.max_nodes is none
+
+// A part's parent is a living shoot that's no longer a question. A leaf or a cluster is in its
+// lane.
+spec fn is_attached(child: Part, parts: [Part]) -> Bool {
+  parts.get(child.parent) is some(parent)
+    and parent.organ is :shoot(_)
+    and not parent.is_undecided
+    and (child.organ is :shoot(_) or child.place.lane == parent.place.lane)
+}
 
 pub spec fn stay_removed(before: [Part], after: [Part]) -> Bool {
   after.size >= before.size and every at in 0..before.size {
@@ -56,16 +77,16 @@ pub fn Vine.new() -> Vine {
     })
   }
 
-  Vine { parts: parts + buds_at(ground, seedling_nodes, 0), ledger: Ledger.new() }
+  Vine { parts: parts + buds_at(main_stem, ground, seedling_nodes, 0), ledger: Ledger.new() }
 }
 
-// The new parts at this node of the shoot that starts at `base`.
-fn buds_at(base: Place, node: Size, flowers: Size) -> List<Part> {
+// The new parts at this node of the shoot at position `parent`, which starts at `base`.
+fn buds_at(parent: Size, base: Place, node: Size, flowers: Size) -> List<Part> {
   claim every bud in result { bud.is_undecided and is_bud(bud, flowers) }
 
   place = Place { ..base, height: base.height + node }
-  leaf = Part { place, organ: :leaf(Leaf {}) }
-  cluster = Part { place, organ: :cluster(Cluster.new(flowers)) }
+  leaf = Part { place, organ: :leaf(Leaf {}), parent }
+  cluster = Part { place, organ: :cluster(Cluster.new(flowers)), parent }
   if base.lane is not :middle {
     return if node == side_cluster_node { [cluster] } else { [leaf] }
   }
@@ -73,7 +94,7 @@ fn buds_at(base: Place, node: Size, flowers: Size) -> List<Part> {
   if node % nodes_per_side_shoot != 0 { return [leaf, cluster] }
 
   beside = Place { ..place, lane: if node % 2 == 0 { :left } else { :right } }
-  [leaf, Part { place: beside, organ: :shoot(Shoot { max_nodes: side_shoot_nodes }) }]
+  [leaf, Part { place: beside, organ: :shoot(Shoot { max_nodes: side_shoot_nodes }), parent }]
 }
 
 // The position of the next part to decide on. Clusters come last, since how many flowers the vine
@@ -110,7 +131,36 @@ pub fn Vine.decide(edit self, choice: Choice) {
   claim @ledger == old @ledger
   claim if choice is :pinch and (old self).question() is some(at) { @parts[at].organ is :removed }
 
-  if @question() is some(at) { @parts[at].decide(choice) }
+  if @question() is some(at) { @tend(at, choice) }
+}
+
+// The choice is carried out on the part at `target`. A side shoot that's pinched takes everything
+// on it too, and nothing else changes.
+pub spec fn is_tended(before: Vine, target: Int, choice: Choice, after: Vine) -> Bool {
+  after.ledger == before.ledger
+    and after.parts.size == before.parts.size
+    and every at, was in before.parts {
+      if at == target {
+        part.is_outcome(was, choice, after.parts[at])
+      } else if choice is :pinch and target != main_stem and was.parent == target {
+        after.parts[at] == Part { ..was, organ: :removed, is_undecided: false }
+      } else {
+        after.parts[at] == was
+      }
+    }
+}
+
+// Keeps or cuts the part at `at`. If that part is waiting for a decision, this is its answer.
+pub fn Vine.tend(edit self, at: Size, choice: Choice) {
+  require main_stem < at < @parts.size
+  claim is_tended(old self, at, choice, self)
+
+  @parts[at].decide(choice)
+  if choice is :pinch {
+    for edit each in @parts {
+      if each.parent == at { each.decide(:pinch) }
+    }
+  }
 }
 
 // Every question is settled, and nothing else changes.
@@ -215,7 +265,7 @@ pub fn Vine.pass_week(edit self, sun: Size, flowers: Size) -> Report {
     invariant every each in @parts[..at] { each.is_undecided == part.is_due_for_review(each) }
     invariant every bud in buds { bud.is_undecided and is_bud(bud, flowers) }
 
-    buds.append(grow(edit @parts[at], share, flowers))
+    buds.append(grow(edit @parts[at], at, share, flowers))
     picked.append(pick_if_ripe(edit @parts[at]))
   }
 
@@ -223,14 +273,14 @@ pub fn Vine.pass_week(edit self, sun: Size, flowers: Size) -> Report {
   Report { made, needs, meal, picked }
 }
 
-// Grows a part for a week, and returns any new parts that it puts out.
-fn grow(edit grower: Part, meal: Sugar, flowers: Size) -> List<Part> {
+// Grows the part at position `at` for a week, and returns any new parts that it puts out.
+fn grow(edit grower: Part, at: Size, meal: Sugar, flowers: Size) -> List<Part> {
   proved require meal <= grower.need()
 
   nodes_before = if grower.organ is :shoot(shoot) { shoot.nodes() } else { 0 }
   grower.grow(meal)
   if grower.organ is :shoot(shoot) and shoot.nodes() > nodes_before {
-    return buds_at(grower.place, shoot.nodes(), flowers)
+    return buds_at(at, grower.place, shoot.nodes(), flowers)
   }
 
   []

@@ -104,3 +104,32 @@ test "whatever is chosen, parts grow by their shares and new ones are asked abou
     expect vine.parts.size == put_out - 2 + 1
   }
 }
+
+test "a side shoot that's pinched takes everything on it, even a part that's waiting" {
+  var vine = Vine.new()
+  _ = vine.grow_wild(3, 2)
+  expect vine.sketch(:right) == "S3 L4 L5 C6"
+  others = vine.parts.filter(one => one.place.lane is not :right)
+  vine.tend(vine.parts.find_where(one => one.place.lane is :right) else panic("it's there"), :pinch)
+  expect vine.sketch(:right) == "x3 x4 x5 x6"
+  expect vine.parts.filter(one => one.place.lane is not :right) == others
+  expect not vine.parts.any(one => one.place.lane is :right and one.is_undecided)
+}
+
+// This goes by where the parts are, and not by the parents that they record.
+test "whatever is cut, each living part beside the main stem is on a living shoot" (seed: u32) {
+  var vine = Vine.new(), rng = random.new(seed)
+  for _ in 0..26 {
+    _ = vine.grow_wild(1, 4)
+    vine.tend(rng.between(1, vine.parts.size - 1), Choice.all[rng.below(3)])
+    for one in vine.parts {
+      if one.place.lane is :middle or one.organ is :shoot(_) | :removed { continue }
+      below = vine.parts.find_where(
+        shoot => shoot.organ is :shoot(_)
+          and shoot.place.lane == one.place.lane
+          and 1 <= one.place.height - shoot.place.height <= 4
+      )
+      expect below == one.parent
+    }
+  }
+}
