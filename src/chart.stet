@@ -40,7 +40,7 @@ fn legend() -> List<Run> {
   runs
 }
 
-// `scale` is the sugar that fills a bar. It isn't 0, since the main stem always needs some.
+// `scale` is the sugar that fills a bar. It's 0 for a vine that's topped and bare.
 fn row(ahead: Forecast, scale: Int) -> List<Run> {
   met = min(ahead.need, ahead.supply)
   band_ends: [(Band, Int); 4] = [
@@ -52,7 +52,7 @@ fn row(ahead: Forecast, scale: Int) -> List<Run> {
 
   var runs: List<Run> = [Run { text: "{ahead.week} ".pad_start(3) }], drawn = 0
   for (band, end) in band_ends {
-    cells = (end * bar_width).ceil_div(scale)
+    cells = if scale == 0 { 0 } else { (end * bar_width).ceil_div(scale) }
     runs.push(band.run(cells - drawn))
     drawn = cells
   }
@@ -77,6 +77,11 @@ test "a bar shows the spare sugar, or the shortfall" {
   lean = Forecast { ..easy, week: 10, need: 190, sale: Sale { sold: 3, too_small: 2 } }
   expect [easy, lean].map(ahead => row(ahead, 190).map(run => run.text).join(""))
     == [" 9 ▓▓■■■■■■■■·····        50       ", "10 ▓▓■■■■■■■■■■■■■××××   -40    3/5"]
+}
+
+test "a vine with no sugar and no needs has an empty bar" {
+  idle = Forecast { week: 9, supply: 0, need: 0, subject_need: 0, sale: Sale {} }
+  expect row(idle, 0).map(run => run.text).join("").words().list() == ["9", "0"]
 }
 
 test "only a shortfall and a harvest with a small tomato are red" {

@@ -48,7 +48,7 @@ fn Leaf.need(self, age: Size) -> Sugar {
 // A shoot asks for one node's sugar a week, so a hungry one just grows more slowly.
 pub const node_cost = 40
 
-// The main stem is a shoot with no `max_nodes`.
+// The main stem is a shoot with no `max_nodes`, until it's topped.
 pub data Shoot { eaten: Sugar = 0, max_nodes: Size? }
 
 pub fn Shoot.nodes(self) -> Int { @eaten / node_cost }
@@ -130,6 +130,13 @@ fn Cluster.swell(edit self, age: Size, meal: Sugar) {
 
 // ---- Any part
 
+pub fn Part.is_main_stem(self) -> Bool { @organ is :shoot(_) and @place.lane is :middle }
+
+// Whether this is the main stem, with its tip pinched off.
+pub fn Part.is_topped(self) -> Bool {
+  @is_main_stem() and @organ is :shoot(stem) and stem.is_stopped()
+}
+
 // The sugar that this part asks for this week.
 pub fn Part.need(self) -> Sugar {
   match @organ {
@@ -203,6 +210,8 @@ pub spec fn is_outcome(before: Part, choice: Choice, after: Part) -> Bool {
   settled = Part { ..before, is_undecided: false }
   match choice {
     :keep => after == settled
+    :pinch if before.is_main_stem() => is_stopped_where_it_was(before.organ, after.organ)
+      and after == Part { ..settled, organ: after.organ }
     :pinch => after == Part { ..settled, organ: :removed }
     :thin if not before.can_thin() => after == before
     :thin => is_thinned(before.organ, after.organ)
@@ -212,6 +221,10 @@ pub spec fn is_outcome(before: Part, choice: Choice, after: Part) -> Bool {
         is_undecided: before.is_undecided and after.organ is :cluster(_),
       }
   }
+}
+
+spec fn is_stopped_where_it_was(before: Organ, after: Organ) -> Bool {
+  before is :shoot(was) and after is :shoot(now) and now.eaten == was.eaten and now.is_stopped()
 }
 
 spec fn is_thinned(before: Organ, after: Organ) -> Bool {
@@ -236,7 +249,16 @@ pub fn Part.decide(edit self, choice: Choice) {
   match choice {
     :keep => {}
     :thin => @thin()
-    :pinch => @organ = :removed
+    :pinch => @pinch()
+  }
+}
+
+// The main stem loses only its tip, since it holds up everything else.
+fn Part.pinch(edit self) {
+  if @is_main_stem() and @organ is :shoot(stem) {
+    @organ = :shoot(Shoot { ..stem, max_nodes: stem.nodes() })
+  } else {
+    @organ = :removed
   }
 }
 

@@ -18,6 +18,7 @@ const pot: [Str; 2] = ["▜███████▛", " ▜█████▛ "]
 
 const stem_style = colored(64)
 const pot_style = colored(130)
+const cut_style = colored(136)
 const twine_style = Style { dim: true }
 const subject_style = Style { color: :cyan, bold: true }
 
@@ -120,10 +121,14 @@ fn draw_part(edit drawing: Sketch, shown: Part, style: Style) {
 
 fn length_of(shoot: Shoot) -> Int { shoot.eaten * dots_per_node / part.node_cost }
 
+fn tip_row(stem: Shoot) -> Int { length_of(stem) / dots_up }
+
 fn draw_main_stem(edit drawing: Sketch, stem: Shoot, style: Style) {
   for y in 0..length_of(stem) - 1 {
     for x in 0..=1 { drawing.dot(x, y, style) }
   }
+
+  if stem.is_stopped() { drawing.write(0, tip_row(stem), "╳", cut_style) }
 }
 
 // A side shoot curves out to its lane by its first node, and then climbs.

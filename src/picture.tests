@@ -106,3 +106,14 @@ test "a tomato that's one unit short isn't drawn red" {
   drawing.paint(edit frame, -1)
   expect frame.runs()[1].first_where(run => run.text == "●")?.style == colored(214)
 }
+
+test "a topped vine shows the cut, at the top of its stem" {
+  for whole in wild_vines() {
+    var topped = copy whole
+    topped.tend(part.main_stem, :pinch)
+    stem = drawn(topped, 80).lines().map(line => "{line.char_list()[columns / 2]}").join("")
+    (twine, some(below)) = stem.cut_text("╳") else panic("the cut isn't drawn")
+    expect twine.chars.all(char => char == '┊') and not below.contains("┊")
+    expect not drawn(whole, 80).contains("╳")
+  }
+}

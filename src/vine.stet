@@ -34,11 +34,18 @@ pub type Vine { pub readonly parts: List<Part>, pub readonly ledger: Ledger }
     }
   }
 
-  // The main stem comes first, and can't be pruned.
+  // The main stem comes first, and grows without limit unless it's been topped.
   claim @parts.size > 0
-    and not @parts[0].is_undecided
-    and @parts[0].organ is :shoot(stem)
-    and stem.max_nodes is none
+    and not @parts[main_stem].is_undecided
+    and @parts[main_stem].organ is :shoot(stem)
+    and (stem.max_nodes is none or stem.is_stopped())
+
+  // Once it's topped, it stays just as it is.
+  claim every method {
+    if (old @parts)[main_stem].is_topped() {
+      @parts[main_stem].organ == (old @parts)[main_stem].organ
+    }
+  }
 
 // A part's parent is a living shoot that's no longer a question. A leaf or a cluster is in its
 // lane.
@@ -152,11 +159,11 @@ pub spec fn is_tended(before: Vine, target: Int, choice: Choice, after: Vine) ->
 
 // Keeps or cuts the part at `at`. If that part is waiting for a decision, this is its answer.
 pub fn Vine.tend(edit self, at: Size, choice: Choice) {
-  require main_stem < at < @parts.size
+  require at < @parts.size
   claim is_tended(old self, at, choice, self)
 
   @parts[at].decide(choice)
-  if choice is :pinch {
+  if choice is :pinch and at != main_stem {
     for edit each in @parts {
       if each.parent == at { each.decide(:pinch) }
     }
@@ -236,6 +243,10 @@ spec fn is_bud(bud: Part, flowers: Int) -> Bool {
   }
 }
 
+spec fn has_growing_parent(bud: Part, parts: [Part]) -> Bool {
+  parts.get(bud.parent) is some(parent) and parent.organ is :shoot(shoot) and not shoot.is_stopped()
+}
+
 pub spec fn have_budded(before: [Part], flowers: Int, after: [Part]) -> Bool {
   every at in before.size..after.size { is_bud(after[at], flowers) }
 }
@@ -254,6 +265,13 @@ pub fn Vine.pass_week(edit self, sun: Size, flowers: Size) -> Report {
   claim every at, each in old @parts {
     if each.organ is :removed { result.made[at] == 0 and result.meal.shares[at] == 0 }
   }
+
+  // A shoot that's stopped, such as a topped main stem, draws nothing and puts out nothing.
+  claim every at, each in old @parts {
+    if each.organ is :shoot(shoot) and shoot.is_stopped() { result.meal.shares[at] == 0 }
+  }
+
+  claim every bud in @parts[(old @parts).size..] { has_growing_parent(bud, old @parts) }
 
   made = @parts.map(each => light.sugar_made(each, @parts, sun))
   needs = @parts.map(each => each.need())

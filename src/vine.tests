@@ -121,7 +121,7 @@ test "whatever is cut, each living part beside the main stem is on a living shoo
   var vine = Vine.new(), rng = random.new(seed)
   for _ in 0..26 {
     _ = vine.grow_wild(1, 4)
-    vine.tend(rng.between(1, vine.parts.size - 1), Choice.all[rng.below(3)])
+    vine.tend(rng.below(vine.parts.size), Choice.all[rng.below(3)])
     for one in vine.parts {
       if one.place.lane is :middle or one.organ is :shoot(_) | :removed { continue }
       below = vine.parts.find_where(
@@ -132,4 +132,19 @@ test "whatever is cut, each living part beside the main stem is on a living shoo
       expect below == one.parent
     }
   }
+}
+
+test "a topped vine adds nothing to its main stem, and the rest lives on" {
+  var vine = Vine.new()
+  _ = vine.grow_wild(1, 2)
+  vine.tend(main_stem, :pinch)
+  expect vine.grow_wild(5, 2).all(report => report.needs[main_stem] == 0)
+  expect vine.sketch(:middle) == "S0 L1 L2 L3 L4 C4"
+  expect vine.sketch(:right) == "S3 L4 L5 C6 L7"
+}
+
+test "the tip can't be thinned" {
+  var vine = Vine.new()
+  vine.tend(main_stem, :thin)
+  expect vine == Vine.new()
 }
