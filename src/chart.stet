@@ -19,11 +19,12 @@ table Band | glyph: Str | style: Style {
 
 fn Band.run(self, cells: Size) -> Run { Run { text: @glyph.repeat(cells), style: @style } }
 
-pub fn show(weeks: [Forecast]) {
+// `subject` is the position of the part that the legend calls "this".
+pub fn show(weeks: [Forecast], subject: Size?) {
   ui.panel("Outlook", height: :fixed(height), padding: (1, 0), () => {
     ui.label("wk {"sugar needed".pad_end(bar_width)} spare   sold", style: Style { dim: true })
-    if weeks.map(ahead => max(ahead.supply, ahead.need)).max() is some(scale) {
-      for ahead in weeks { ui.styled_text(row(ahead, scale), wraps: false) }
+    if weeks.map(ahead => max(ahead.supply, ahead.needs.sum())).max() is some(scale) {
+      for ahead in weeks { ui.styled_text(row(ahead, subject, scale), wraps: false) }
     }
 
     ui.spacer()
@@ -41,13 +42,14 @@ fn legend() -> List<Run> {
 }
 
 // `scale` is the sugar that fills a bar. It's 0 for a vine that's topped and bare.
-fn row(ahead: Forecast, scale: Int) -> List<Run> {
-  met = min(ahead.need, ahead.supply)
+fn row(ahead: Forecast, subject: Size?, scale: Int) -> List<Run> {
+  need = ahead.needs.sum()
+  met = min(need, ahead.supply)
   band_ends: [(Band, Int); 4] = [
-    (:this, min(ahead.subject_need, met)),
+    (:this, if subject is some(at) { min(ahead.needs[at], met) } else { 0 }),
     (:others, met),
-    (:short, ahead.need),
-    (:spare, max(ahead.need, ahead.supply)),
+    (:short, need),
+    (:spare, max(need, ahead.supply)),
   ]
 
   var runs: List<Run> = [Run { text: "{ahead.week} ".pad_start(3) }], drawn = 0
@@ -57,7 +59,7 @@ fn row(ahead: Forecast, scale: Int) -> List<Run> {
     drawn = cells
   }
 
-  spare = ahead.supply - ahead.need
+  spare = ahead.supply - need
   figure = "{spare}".pad_start(bar_width - drawn + 6)
   runs + [Run { text: figure, style: warning_if(spare < 0) }, harvest(ahead.sale)]
 }
@@ -73,22 +75,22 @@ fn warning_if(is_bad: Bool) -> Style {
 }
 
 test "a bar shows the spare sugar, or the shortfall" {
-  easy = Forecast { week: 9, supply: 150, need: 100, subject_need: 20, sale: Sale {} }
-  lean = Forecast { ..easy, week: 10, need: 190, sale: Sale { sold: 3, too_small: 2 } }
-  expect [easy, lean].map(ahead => row(ahead, 190).map(run => run.text).join(""))
+  easy = Forecast { week: 9, supply: 150, needs: [80, 20], sale: Sale {} }
+  lean = Forecast { ..easy, week: 10, needs: [170, 20], sale: Sale { sold: 3, too_small: 2 } }
+  expect [easy, lean].map(ahead => row(ahead, 1, 190).map(run => run.text).join(""))
     == [" 9 ▓▓■■■■■■■■·····        50       ", "10 ▓▓■■■■■■■■■■■■■××××   -40    3/5"]
 }
 
 test "a vine with no sugar and no needs has an empty bar" {
-  idle = Forecast { week: 9, supply: 0, need: 0, subject_need: 0, sale: Sale {} }
-  expect row(idle, 0).map(run => run.text).join("").words().list() == ["9", "0"]
+  idle = Forecast { week: 9, supply: 0, needs: [0], sale: Sale {} }
+  expect row(idle, none, 0).map(run => run.text).join("").words().list() == ["9", "0"]
 }
 
 test "only a shortfall and a harvest with a small tomato are red" {
   (short_by, too_small) = (each(0, 1), each(0, 1))
   sale = Sale { sold: 3, too_small }
-  ahead = Forecast { week: 9, supply: 100, need: 100 + short_by, subject_need: 0, sale }
-  red = row(ahead, 101).filter(run => run.style.color is :red).map(run => run.text).join("")
+  ahead = Forecast { week: 9, supply: 100, needs: [100 + short_by], sale }
+  red = row(ahead, none, 101).filter(run => run.style.color is :red).map(run => run.text).join("")
   expect red.contains(" {-short_by}") == (short_by > 0)
   expect red.contains("3/") == (too_small > 0)
 }

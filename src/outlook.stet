@@ -3,7 +3,7 @@
 // they'll need, and so lead the player to keep too many.
 import ./market { Sale }
 import ./neighbor
-import ./part
+import ./part { Choice }
 import ./season { Season, Sky }
 import ./sugar { Sugar }
 import ./vine { Vine }
@@ -11,13 +11,11 @@ import ./vine { Vine }
 // The weather is known for this week and the next.
 const known_weeks = 2
 
-// `supply` includes the store. `subject_need` is the part of `need` that comes from the part that's
-// being decided.
-pub data Forecast { week: Size, supply: Sugar, need: Sugar, subject_need: Sugar, sale: Sale }
+// `supply` includes the store. `needs` has each part's need, by its position.
+pub data Forecast { week: Size, supply: Sugar, needs: List<Sugar>, sale: Sale }
 
 // Runs until today's flowers ripen, or the season ends.
 pub fn forecasts(game: Season) -> List<Forecast> {
-  subject = game.plant.question()
   var plant = copy game.plant, weeks = List<Forecast>()
   plant.keep_the_rest()
   for week in game.week..min(game.week + part.ripening_weeks, season.weeks + 1) {
@@ -27,8 +25,7 @@ pub fn forecasts(game: Season) -> List<Forecast> {
     weeks.push(Forecast {
       week,
       supply: stored + report.made.sum(),
-      need: report.needs.sum(),
-      subject_need: if subject is some(at) { report.needs[at] } else { 0 },
+      needs: report.needs,
       sale: market.sell(report.picked, week),
     })
 
@@ -38,6 +35,15 @@ pub fn forecasts(game: Season) -> List<Forecast> {
   }
 
   weeks
+}
+
+pub fn total_sold(game: Season) -> Int { forecasts(game).sum(ahead => ahead.sale.sold) }
+
+// How making this choice for the part at `at` would change the total.
+pub fn change_in_sold(game: Season, at: Size, choice: Choice) -> Int {
+  var trial = copy game
+  trial.tend(at, choice)
+  total_sold(trial) - total_sold(game)
 }
 
 fn expected_sky(game: Season, week: Size) -> Sky {

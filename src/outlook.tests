@@ -16,15 +16,14 @@ test "it covers seven weeks, and stops with the season" {
 
 // Plays on as the outlook assumes, and compares this many of its weeks with what happens.
 fn check_forecasts(take game: Season, count: Size) {
-  (predicted, subject) = (forecasts(game), game.plant.question())
+  predicted = forecasts(game)
   game.keep_the_rest()
   for ahead in predicted[..count] {
     stored = game.plant.ledger.stored
     game.pass_week()
     news = game.last_week else panic("a week has passed")
     expect ahead.supply == stored + news.report.made.sum()
-    expect ahead.need == news.report.needs.sum() and ahead.sale == news.sale
-    expect ahead.subject_need == if subject is some(at) { news.report.needs[at] } else { 0 }
+    expect ahead.needs == news.report.needs and ahead.sale == news.sale
     while game.plant.question() is some(at) {
       game.decide(neighbor.rule_of_thumb(game.plant.parts[at], game.week))
     }
@@ -54,8 +53,9 @@ test "it shows today's flowers drawing hardest four weeks from now" {
   game.decide(:pinch)
   game.pass_week()
   game.decide(:keep)
-  expect game.plant.question() is some(at) and game.plant.parts[at].organ is :cluster(_)
-  expect forecasts(game).max_by(ahead => ahead.subject_need)?.week == 6
+  at = game.plant.question() else panic("the cluster is still waiting")
+  expect game.plant.parts[at].organ is :cluster(_)
+  expect forecasts(game).max_by(ahead => ahead.needs[at])?.week == 6
 }
 
 test "it doesn't give away later weather" {

@@ -5,7 +5,7 @@ import ./app { App }
 import ./chart
 import ./market { Sale }
 import ./outlook
-import ./part { Choice, Part }
+import ./part { Choice }
 import ./picture
 import ./season { Season }
 import ./words
@@ -42,7 +42,9 @@ fn greenhouse(edit state: App, rows: Size) {
 
       // On a short terminal, the decision matters more than the outlook.
       has_room = rows >= card_height + chart.height
-      if has_room and not state.game.is_over() { chart.show(outlook.forecasts(state.game)) }
+      if has_room and not state.game.is_over() {
+        chart.show(outlook.forecasts(state.game), state.game.plant.question())
+      }
     })
   })
 }
@@ -86,7 +88,7 @@ fn current_card(edit state: App) {
   if state.game.is_over() {
     result_card(edit state)
   } else if state.game.plant.question() is some(at) {
-    question_card(edit state, state.game.plant.parts[at])
+    question_card(edit state, at)
   } else {
     ready_card(edit state)
   }
@@ -100,23 +102,33 @@ fn key_line(key: Str, action: Str) {
   ui.styled_text([Run { text: key, style: key_style }, Run { text: " {action}" }], wraps: false)
 }
 
-fn question_card(edit state: App, subject: Part) {
-  proved require subject.organ is not :removed
+fn question_card(edit state: App, at: Size) {
+  proved require at < state.game.plant.parts.size
+  proved require state.game.plant.parts[at].organ is not :removed
 
-  question = words.question(state.game, subject)
+  question = words.question(state.game, state.game.plant.parts[at])
   card(question.title, card_height, () => {
     ui.text(question.facts)
     ui.spacer()
-    offer(edit state, :keep, question.keep)
-    if subject.can_thin() { offer(edit state, :thin, question.thin) }
-    offer(edit state, :pinch, question.pinch)
+    offer(edit state, at, :keep, question.keep)
+    offer(edit state, at, :thin, question.thin)
+    offer(edit state, at, :pinch, question.pinch)
   })
 
   if ui.is_pressed(:enter, help: "keep the rest") { state.game.keep_the_rest() }
 }
 
-fn offer(edit state: App, choice: Choice, detail: Str) {
-  key_line("{key_for(choice)}", "{choice.name} {detail}")
+fn offer(edit state: App, at: Size, choice: Choice, detail: Str) {
+  if choice is :thin and not state.game.plant.parts[at].can_thin() { return }
+
+  ui.row(() => {
+    key_line("{key_for(choice)}", "{choice.name} {detail}")
+    if choice is not :keep {
+      ui.spacer()
+      ui.label(" {words.change_in_sold(outlook.change_in_sold(state.game, at, choice))}")
+    }
+  })
+
   if ui.is_pressed(:char(key_for(choice))) { state.game.decide(choice) }
 }
 

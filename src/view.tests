@@ -2,6 +2,7 @@
 import random
 import ./light
 import ./neighbor
+import ./part { Part }
 import ./vine { Report }
 
 fn render(edit session: ui.Session, edit state: App) -> Text {
@@ -206,7 +207,7 @@ test "a side shoot's card says what it will cost and bear" {
   said = card_text(screen_after("k"))
   expect said.starts_with("It needs 40 sugar a week for 4 weeks.")
   expect said.ends_with(
-    "k keep for 3 leaves and a cluster t thin it to 1 leaf, in 1 week p pinch it off"
+    "k keep for 3 leaves and a cluster t thin to 1 leaf in 1 week +0 sold p pinch it off +0 sold"
   )
 }
 
@@ -347,9 +348,51 @@ test "the outlook's rows are the forecasts for the vine as it is now" {
       picked = ahead.sale.sold + ahead.sale.too_small
       harvest = if picked > 0 { " {ahead.sale.sold}/{picked}" } else { "" }
       expect row[0] == "{game.week + offset}"
-      expect row[2..].join(" ") == "{ahead.supply - ahead.need}{harvest}"
+      expect row[2..].join(" ") == "{ahead.supply - ahead.needs.sum()}{harvest}"
     }
   })
+}
+
+// The outlook's "sold" column, with a dash for a week that has no harvest.
+fn harvests(screen: Str) -> List<Text> {
+  screen.lines()[12..19].map(line => {
+    row = line.split_text("│").list()[1]
+    "{row.words().first_where(word => word.contains("/")) else "-"}"
+  })
+}
+
+fn shown_total(screen: Str) -> Int {
+  harvests(screen).filter_map(week => week.cut('/').0.to_int()).sum()
+}
+
+// The change that the card shows beside this cut. It's none if the cut isn't on offer.
+fn promise(screen: Str, cut: Choice) -> Int? {
+  line = try card_text(screen).cut_text(" {key_for(cut)} {cut.name} ").1
+  figure = line.cut_text(" sold").0.words().last() else panic("the line is empty")
+  figure.to_int() else panic("every cut has a figure")
+}
+
+// Makes a cut by its key, and compares what the card promised with what the outlook then shows.
+fn check_promise(edit session: ui.Session, edit state: App, cut: Choice) {
+  (before, game) = (render(edit session, edit state), copy state.game)
+  session.send_keys("{key_for(cut)}")
+  after = render(edit session, edit state)
+  if promise(before, cut) is some(change) {
+    expect shown_total(after) == shown_total(before) + change
+    expect state.game != game
+  } else {
+    expect state.game == game
+  }
+}
+
+test "the change that a question promises is what the outlook then shows" {
+  seed = u32(each(1, 2, 3))
+  var state = App.new(seed), session = ui.Session.new((80, 24)), rng = random.new(seed)
+  for _ in 0..season.weeks {
+    session.send_keys("k".repeat(rng.below(4)))
+    check_promise(edit session, edit state, if rng.below(3) == 0 { :pinch } else { :thin })
+    session.send_keys(wild(1))
+  }
 }
 
 test "a player who does just as the neighbor does has a dead heat" {

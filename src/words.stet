@@ -72,7 +72,7 @@ fn shoot_question(week: Size) -> Question {
     } else {
       "it for its leaves"
     },
-    thin: "it to 1 leaf, in 1 week",
+    thin: "to 1 leaf in 1 week",
     pinch: "it off",
   }
 }
@@ -91,12 +91,18 @@ fn cluster_question(cluster: Cluster, week: Size, ripe_week: Size) -> Question {
     facts,
     keep: "{flowers}, for {flowers * part.full_tomato} sugar in all",
     thin: "to {flowers - 1}",
-    pinch: "off the whole cluster",
+    pinch: "it all off",
   }
 }
 
 expect cluster_question(Cluster.new(4), 20, 26).facts.contains("ripens in week 26")
 expect cluster_question(Cluster.new(4), 21, 27).facts.contains("can't ripen")
+
+pub fn change_in_sold(change: Int) -> Text {
+  if change < 0 { "{change} sold" } else { "+{change} sold" }
+}
+
+expect [-5, 0, 14].map(change => change_in_sold(change)) == ["-5 sold", "+0 sold", "+14 sold"]
 
 pub fn next_harvest(game: Season) -> Text {
   clusters = game.plant.parts.filter(each => each.organ is :cluster(_))
