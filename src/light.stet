@@ -62,6 +62,12 @@ pub fn sugar_made(maker: Part, parts: [Part], sun: Size) -> Sugar {
   leaf.size * sugar_per_size * millionths / 1_000_000
 }
 
+// How much more the other leaves would make in a week without the leaf at `at`.
+pub fn shade_cost(parts: [Part], at: Size, sun: Size) -> Int {
+  others = parts[..at] + parts[at + 1..]
+  others.sum(other => sugar_made(other, others, sun) - sugar_made(other, parts, sun))
+}
+
 // Nothing that happens level with a place, or below it, changes the light that it gets.
 pub proof fn only_higher_parts_matter(parts: [Part], changed: [Part], place: Place) {
   require changed.size == parts.size

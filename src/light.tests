@@ -27,3 +27,8 @@ test "an old leaf makes less" {
   expect [5, 8, 12, 30].map(age => sugar_made(leaf_at(:middle, 1, age), [], 100))
     == [120, 91, 52, 24]
 }
+
+test "a leaf's shade costs what the leaves below it lose" {
+  leaves = [leaf_at(:middle, 5), leaf_at(:left, 5), leaf_at(:middle, 6)]
+  expect [0, 1, 2].map(at => shade_cost(leaves, at, 100)) == [0, 0, (120 - 86) + (120 - 100)]
+}

@@ -106,7 +106,7 @@ fn question_card(edit state: App, at: Size) {
   proved require at < state.game.plant.parts.size
   proved require state.game.plant.parts[at].organ is not :removed
 
-  question = words.question(state.game, state.game.plant.parts[at])
+  question = words.question(state.game, at)
   card(question.title, card_height, () => {
     ui.text(question.facts)
     ui.spacer()

@@ -203,6 +203,23 @@ test "a new leaf's card counts the leaves that it really shades" {
   })
 }
 
+// How much more the other parts really make this week, if the one at `at` is pinched first.
+fn gain_without(game: Season, at: Size) -> Int {
+  var pruned = copy game
+  pruned.tend(at, :pinch)
+  made = last_report(a_week_on(game)).made
+  last_report(a_week_on(pruned)).made.sum() - (made.sum() - made[at])
+}
+
+test "a leaf's question says what its shade really costs" {
+  play_at_random(each(1, 2, 3), (game, screen) => {
+    if game.plant.question() is some(at) and game.plant.parts[at].organ is :leaf(_) {
+      said = card_text(screen).replace(".", " ")
+      expect said.contains("Its shade costs {gain_without(game, at)} ")
+    }
+  })
+}
+
 test "a side shoot's card says what it will cost and bear" {
   said = card_text(screen_after("k"))
   expect said.starts_with("It needs 40 sugar a week for 4 weeks.")

@@ -4,7 +4,7 @@ import ./market
 import ./neighbor
 import ./part { Cluster, Part }
 import ./season { Season }
-import ./sugar { Ledger }
+import ./sugar { Ledger, Sugar }
 import ./vine
 
 pub const how_to_play: List<Text> = [
@@ -23,13 +23,14 @@ pub const how_to_play: List<Text> = [
 // A decision as it's put to the player. Each choice's text follows its verb.
 pub data Question { title: Text, facts: Text, keep: Text, thin: Text, pinch: Text }
 
-pub fn question(game: Season, subject: Part) -> Question {
-  proved require subject.organ is not :removed
+pub fn question(game: Season, at: Size) -> Question {
+  proved require at < game.plant.parts.size and game.plant.parts[at].organ is not :removed
 
+  subject = game.plant.parts[at]
   match subject.organ {
     :leaf(_) => Question {
       title: if subject.age == 0 { "A new leaf" } else { "An aging leaf" },
-      facts: leaf_facts(game, subject),
+      facts: leaf_facts(game, at),
       keep: "it whole",
       thin: "it to half its size",
       pinch: "it off",
@@ -40,18 +41,31 @@ pub fn question(game: Season, subject: Part) -> Question {
   }
 }
 
-fn leaf_facts(game: Season, leaf: Part) -> Text {
+// A leaf's week: its percentage of the light, the sugar that it makes, and what its shade costs.
+data LeafWork { lit: Size, made: Sugar, shade_cost: Int }
+
+fn leaf_work(game: Season, at: Size) -> LeafWork {
   parts = game.plant.parts
-  lit = light.percent_at(parts, leaf.place)
+  sun = season.sun(game.week, game.sky(game.week))
+  LeafWork {
+    lit: light.percent_at(parts, parts[at].place),
+    made: light.sugar_made(parts[at], parts, sun),
+    shade_cost: light.shade_cost(parts, at, sun),
+  }
+}
+
+fn leaf_facts(game: Season, at: Size) -> Text {
+  parts = game.plant.parts
+  leaf = parts[at]
+  LeafWork { lit, made, shade_cost } = leaf_work(game, at)
   if leaf.age == 0 {
     below = parts.count(other => other.organ is :leaf(_) and other.place.height < leaf.place.height)
     return "It gets {lit}% of the light, and will shade {below.with_noun("leaf", "leaves")} below. "
-      + "It needs {leaf.need()} sugar a week while it unfolds."
+      + "It needs {leaf.need()} sugar a week while it unfolds. Its shade costs {shade_cost} this week."
   }
 
-  made = light.sugar_made(leaf, parts, season.sun(game.week, game.sky(game.week)))
   "It's {leaf.age} weeks old, and gets {lit}% of the light. "
-    + "This week it makes {made} sugar and needs {leaf.need()}."
+    + "This week it makes {made} sugar and needs {leaf.need()}. Its shade costs {shade_cost}."
 }
 
 fn shoot_question(week: Size) -> Question {
