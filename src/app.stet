@@ -2,13 +2,16 @@
 import ./market { Sale }
 import ./neighbor
 import ./season { Season }
+import ./walk { Step }
 
 pub data App {
   game: Season,
   // What other vines earn over the whole of the same season.
   next_door: Sale,
   untended: Sale,
-  // The picture's bottom row, if the player has looked away from the part that's being decided.
+  // The position of the part that the player has walked to, during a walk.
+  walked_to: Size? = none,
+  // The picture's bottom row, if the player has looked away from the arrow.
   scrolled_to: Int? = none,
   shows_help: Bool = false,
 }
@@ -19,4 +22,23 @@ pub fn App.new(seed: u32) -> App {
     next_door: neighbor.takings(seed),
     untended: neighbor.untended_takings(seed),
   }
+}
+
+// The position of the part that the arrow points at.
+pub fn App.arrow(self) -> Size? { @walked_to else @game.plant.question() }
+
+// A step that leads nowhere leaves the arrow where it is.
+pub fn App.walk(edit self, step: Step) {
+  // Looking changes nothing.
+  claim identical(@game, old @game)
+
+  at = walk.destination(@game.plant.parts, @walked_to, step) else return
+  @walked_to = at
+  @scrolled_to = none
+}
+
+pub fn App.end_walk(edit self) {
+  claim identical(@game, old @game)
+
+  @walked_to = none
 }

@@ -41,7 +41,8 @@ table tomato_look(percent: Int) -> (Str, Style) {
   else    => ("●", colored(196))
 }
 
-pub fn draw(edit frame: Frame, plant: Vine, bottom: Int) {
+// `arrow` is the position of the part to point at.
+pub fn draw(edit frame: Frame, plant: Vine, arrow: Size?, bottom: Int) {
   var drawing = Sketch.new()
   for row in 0..bottom + frame.rows { drawing.write(0, row, "┊", twine_style) }
   for depth, line in pot {
@@ -52,7 +53,7 @@ pub fn draw(edit frame: Frame, plant: Vine, bottom: Int) {
     draw_part(edit drawing, each, natural_style(each, plant.parts))
   }
 
-  if plant.question() is some(at) {
+  if arrow is some(at) {
     draw_part(edit drawing, plant.parts[at], subject_style)
     draw_pointer(edit drawing, plant.parts[at])
   }
@@ -66,11 +67,11 @@ pub fn draw(edit frame: Frame, plant: Vine, bottom: Int) {
 }
 
 // When the vine is taller than the frame, the frame shows where the player has scrolled to, or the
-// part that's being decided, or else the top.
-pub fn bottom_row(plant: Vine, rows: Size, scrolled_to: Int?) -> Int {
+// part at the arrow, or else the top.
+pub fn bottom_row(plant: Vine, arrow: Size?, rows: Size, scrolled_to: Int?) -> Int {
   tallest = plant.parts.max_by(each => each.place.height) else panic("a vine has a stem")
   top_in_view = row_of(tallest) + rows_per_node + 1 - rows
-  wanted = if plant.question() is some(at) { row_of(plant.parts[at]) - 2 } else { top_in_view }
+  wanted = if arrow is some(at) { pointer_row(plant.parts[at]) - 2 } else { top_in_view }
   max(min(scrolled_to else wanted, top_in_view), -pot.size)
 }
 
@@ -196,11 +197,23 @@ fn draw_tomatoes(edit drawing: Sketch, joint: Joint, cluster: Cluster) {
   }
 }
 
+fn pointer_row(subject: Part) -> Int {
+  if subject.is_main_stem() and subject.organ is :shoot(stem) {
+    tip_row(stem)
+  } else {
+    row_of(subject)
+  }
+}
+
 fn draw_pointer(edit drawing: Sketch, subject: Part) {
   joint = joint_of(subject)
+  columns_out = match subject.organ {
+    // A new shoot is still a bud on the main stem, well short of its lane.
+    :shoot(shoot) if shoot.nodes() == 0 => -5
+    :shoot(_) => 2
+    else => 9
+  }
 
-  // A new shoot is still a bud on the main stem, well short of its lane.
-  columns_out = if subject.organ is :shoot(_) { -5 } else { 9 }
   arrow = if joint.is_left { "►" } else { "◄" }
-  drawing.write(joint.column(columns_out), row_of(subject), arrow, subject_style)
+  drawing.write(joint.column(columns_out), pointer_row(subject), arrow, subject_style)
 }

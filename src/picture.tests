@@ -1,11 +1,14 @@
 import ./season { Season }
+import ./walk
 
 // What an 80-column terminal leaves for the picture.
 const columns = 41
 
-fn drawn(plant: Vine, rows: Size) -> Text {
+fn drawn(plant: Vine, rows: Size) -> Text { pointing_at(plant, plant.question(), rows) }
+
+fn pointing_at(plant: Vine, arrow: Size?, rows: Size) -> Text {
   var frame = Frame.new((columns, rows))
-  draw(edit frame, plant, bottom_row(plant, rows, none))
+  draw(edit frame, plant, arrow, bottom_row(plant, arrow, rows, none))
   frame.text()
 }
 
@@ -76,7 +79,7 @@ test "the picture has a red tomato for each one that's full size" {
   var seen = 0
   for plant in wild_vines() {
     var frame = Frame.new((columns, 80))
-    draw(edit frame, plant, -pot.size)
+    draw(edit frame, plant, plant.question(), -pot.size)
     red = frame.runs()
       .sum(row => row.sum(run => if run.style == colored(196) { run.text.count("●") } else { 0 }))
     expect red == plant.parts.sum(one => match one.organ {
@@ -115,5 +118,24 @@ test "a topped vine shows the cut, at the top of its stem" {
     (twine, some(below)) = stem.cut_text("╳") else panic("the cut isn't drawn")
     expect twine.chars.all(char => char == '┊') and not below.contains("┊")
     expect not drawn(whole, 80).contains("╳")
+  }
+}
+
+test "the arrow is in view at every part of a walk, and in its own place" {
+  vines = wild_vines()
+  for index in 0..vines.size by 10 {
+    (plant, stops) = (vines[index], walk.route(vines[index].parts))
+    var places = Set<(Int, Int)>()
+    for at in stops {
+      screen = pointing_at(plant, at, 20)
+      expect screen.count("►") + screen.count("◄") == 1
+      for row, line in pointing_at(plant, at, 80).lines() {
+        if line.char_list().find_where(char => char is '►' | '◄') is some(column) {
+          places.add((column, row))
+        }
+      }
+    }
+
+    expect places.size == stops.size
   }
 }

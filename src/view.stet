@@ -15,6 +15,7 @@ const card_height = 9
 const scroll_step = 4
 
 const key_style = Style { color: :cyan, bold: true }
+const walk_style = Style { color: :yellow }
 
 table key_for(choice: Choice) -> Char {
   :keep  => 'k'
@@ -25,13 +26,43 @@ table key_for(choice: Choice) -> Char {
 // This runs again after every key, so it changes the state only inside a handler.
 pub fn show(edit state: App) {
   heading(state.game)
+  if not state.game.is_over() {
+    walking_keys(edit state)
+    week_keys(edit state)
+  }
+
   ui.with_size((_, rows) => greenhouse(edit state, rows))
   ui.label(words.news(state.game))
   ui.label(words.accounts(state.game.plant.ledger), style: Style { dim: true })
-  if ui.is_pressed(:char('?'), help: "how to play") { state.shows_help = true }
+  if ui.is_pressed(:char('?'), help: "help") { state.shows_help = true }
   if ui.is_pressed(:char('q'), help: "quit") { ui.quit() }
   ui.key_help()
   if state.shows_help { help_dialog(edit state) }
+}
+
+// A second line of key help would crowd out the outlook, so some keys are listed only on a walk,
+// and others only off it.
+fn hint(state: App, usually: Str = "", walking: Str = "") -> Text {
+  if state.walked_to is none { usually } else { walking }
+}
+
+fn walking_keys(edit state: App) {
+  if ui.is_pressed(:left, help: hint(state, walking: "back")) { state.walk(:previous) }
+  if ui.is_pressed(:right, help: hint(state, "walk", walking: "next")) { state.walk(:next) }
+  if ui.is_pressed(:char('c'), help: hint(state, walking: "cluster")) { state.walk(:next_cluster) }
+}
+
+fn week_keys(edit state: App) {
+  is_waiting = state.game.plant.question() is not none
+  if is_waiting and ui.is_pressed(:enter, help: hint(state, "keep the rest")) {
+    state.game.keep_the_rest()
+    state.end_walk()
+  }
+
+  if not is_waiting and ui.is_pressed(:char(' ')) {
+    state.game.pass_week()
+    state.end_walk()
+  }
 }
 
 fn greenhouse(edit state: App, rows: Size) {
@@ -43,22 +74,22 @@ fn greenhouse(edit state: App, rows: Size) {
       // On a short terminal, the decision matters more than the outlook.
       has_room = rows >= card_height + chart.height
       if has_room and not state.game.is_over() {
-        chart.show(outlook.forecasts(state.game), state.game.plant.question())
+        chart.show(outlook.forecasts(state.game), state.arrow())
       }
     })
   })
 }
 
 fn vine_window(edit state: App, rows: Size) {
-  plant = state.game.plant
-  if ui.has_changed("subject", "{state.game.week} {plant.question() else -1}") {
+  (plant, arrow) = (state.game.plant, state.arrow())
+  if ui.has_changed("subject", "{state.game.week} {arrow else -1} {state.walked_to is none}") {
     state.scrolled_to = none
   }
 
-  bottom = picture.bottom_row(plant, rows, state.scrolled_to)
-  ui.canvas((edit frame) => picture.draw(edit frame, plant, bottom))
-  if ui.is_pressed(:up, help: "look up") { state.scrolled_to = bottom + scroll_step }
-  if ui.is_pressed(:down, help: "look down") { state.scrolled_to = bottom - scroll_step }
+  bottom = picture.bottom_row(plant, arrow, rows, state.scrolled_to)
+  ui.canvas((edit frame) => picture.draw(edit frame, plant, arrow, bottom))
+  if ui.is_pressed(:up, help: hint(state, "look")) { state.scrolled_to = bottom + scroll_step }
+  if ui.is_pressed(:down, help: hint(state, "look")) { state.scrolled_to = bottom - scroll_step }
 }
 
 fn help_dialog(edit state: App) {
@@ -87,6 +118,8 @@ fn heading(game: Season) {
 fn current_card(edit state: App) {
   if state.game.is_over() {
     result_card(edit state)
+  } else if state.walked_to is some(at) {
+    walking_card(edit state, at)
   } else if state.game.plant.question() is some(at) {
     question_card(edit state, at)
   } else {
@@ -94,8 +127,8 @@ fn current_card(edit state: App) {
   }
 }
 
-fn card(title: Str, rows: Size, children: fn()) {
-  ui.panel(title, height: :fixed(rows), padding: (1, 0), children)
+fn card(title: Str, rows: Size, border_style: Style = Style {}, children: fn()) {
+  ui.panel(title, height: :fixed(rows), padding: (1, 0), border_style: border_style, children)
 }
 
 fn key_line(key: Str, action: Str) {
@@ -114,8 +147,16 @@ fn question_card(edit state: App, at: Size) {
     offer(edit state, at, :thin, question.thin)
     offer(edit state, at, :pinch, question.pinch)
   })
+}
 
-  if ui.is_pressed(:enter, help: "keep the rest") { state.game.keep_the_rest() }
+fn walking_card(edit state: App, at: Size) {
+  visit = words.visit(state.game, at)
+  card(visit.title, card_height, border_style: walk_style, () => {
+    ui.label(words.status(state.game.plant.parts[at]), style: walk_style)
+    ui.text(visit.facts)
+  })
+
+  if ui.is_pressed(:escape, help: "stop walking") { state.end_walk() }
 }
 
 fn offer(edit state: App, at: Size, choice: Choice, detail: Str) {
@@ -138,8 +179,6 @@ fn ready_card(edit state: App) {
     ui.spacer()
     key_line("space", "let the week pass")
   })
-
-  if ui.is_pressed(:char(' ')) { state.game.pass_week() }
 }
 
 fn result_card(edit state: App) {

@@ -4,6 +4,7 @@ import ./light
 import ./neighbor
 import ./part { Part }
 import ./vine { Report }
+import ./walk
 
 fn render(edit session: ui.Session, edit state: App) -> Text {
   session.render((edit provider) => with ui.View = edit provider { show(edit state) }).text()
@@ -475,4 +476,145 @@ test "q quits from a question, the help and the result" {
   session.send_keys(each("", "?", wild(26)) + "q")
   _ = render(edit session, edit state)
   expect session.has_quit()
+}
+
+// ---- Walking
+
+const right = "\x1b[C"
+const left = "\x1b[D"
+const escape = "\x1b"
+
+// A game on a terminal.
+data Player { state: App, session: ui.Session }
+
+fn Player.new(seed: u32 = 3, size: (Int, Int) = (80, 24)) -> Player {
+  Player { state: App.new(seed), session: ui.Session.new(size) }
+}
+
+// Types the keys, and returns the text that's then on the screen.
+fn Player.press(edit self, keys: Str) -> Text {
+  @session.send_keys(keys)
+  render(edit @session, edit @state)
+}
+
+fn in_week_8() -> Player {
+  var player = Player.new()
+  _ = player.press(wild(7) + "\r")
+  player
+}
+
+test "a walk visits the seedling's five parts, and Escape brings back the first screen" {
+  var player = Player.new()
+  first = player.press("")
+  expect player.press("c") == first
+
+  screens = List.filled_by(5, _ => player.press(right))
+  for stop, name in ["a leaf", "a leaf", "a leaf", "a side shoot", "the tip"] {
+    expect screens[stop].contains("Walking: {name} ")
+    expect screens[stop].contains(if stop is 2 | 3 { "It's waiting." } else { "Not waiting." })
+  }
+
+  expect card_text(screens[1]).starts_with(
+    "Needs 12 this week. Not waiting. It's 2 weeks old, and gets 91% of the light. "
+      + "This week it makes 65 sugar. Its shade costs 18."
+  )
+
+  for key in [right, "c", " "] { expect player.press(key) == screens[4] }
+  expect player.press(left.repeat(9)) == screens[0]
+  expect player.press(escape) == first
+}
+
+test "Enter and Space end a walk, but only when they have something to do" {
+  var player = Player.new(1)
+  expect player.press(right + "\r") == screen_after("\r")
+  walking = player.press(right)
+  expect player.press("\r") == walking
+  expect player.press(" ") == screen_after(wild(1))
+}
+
+test "there's no walk once the season is over" {
+  expect screen_after(wild(26) + each(right, left, "c")) == screen_after(wild(26))
+}
+
+test "no key reaches a walk while the help is open, and Escape closes only the help" {
+  var player = Player.new()
+  walking = player.press(right)
+  _ = player.press("?" + right + "p")
+  expect player.press(escape) == walking
+}
+
+test "the picture follows the arrow, even after a look elsewhere" {
+  (up, pot) = ("\x1b[A", "▜███████▛")
+  at_the_foot = screen_after(wild(20) + right)
+  expect at_the_foot.contains(pot)
+  expect not screen_after(wild(20) + left).contains(pot)
+  expect screen_after(wild(20) + right + up) != at_the_foot
+  expect screen_after(wild(20) + right + right + up + left) == at_the_foot
+}
+
+test "the outlook's \"this\" is the part at the arrow" {
+  // The second cluster needs 152 of about 800 sugar that fill a bar, and is picked in the third
+  // week.
+  var player = in_week_8()
+  rows = player.press("cc").lines()[12..19]
+  expect rows[0].count("▓") == 4
+  expect rows.map(row => row.contains("▓")) == [true, true, true, false, false, false, false]
+}
+
+test "a season with walks but no cuts goes just as one without" {
+  seed = u32(each(1, 2, 3))
+  var walker = Player.new(seed), stayer = Player.new(seed), rng = random.new(seed)
+  while not stayer.state.game.is_over() {
+    for _ in 0..rng.below(4) { _ = walker.press([right, left, "c"][rng.below(3)]) }
+    expect walker.press(escape) == stayer.press("")
+    key = ["k", "t", "p", "\r", " ", " "][rng.below(6)]
+    expect walker.press(key) == stayer.press(key) and walker.state == stayer.state
+  }
+}
+
+// What a walking card should say of the part at `at`, going by what happens to the vine.
+fn true_facts(game: Season, at: Size) -> Text {
+  parts = game.plant.parts
+  match parts[at].organ {
+    :leaf(_) => "It's {parts[at].age.with_noun("week", "weeks")} old, and gets "
+      + "{light.percent_at(parts, parts[at].place)}% of the light. This week it makes "
+      + "{last_report(a_week_on(game)).made[at]} sugar. Its shade costs {gain_without(game, at)}."
+    :shoot(_) if at == part.main_stem => "the main stem would never bear anything new again."
+    :shoot(_) => {
+      var pruned = copy game
+      pruned.tend(at, :pinch)
+      (before, after) = (leaves_and_tomatoes(parts), leaves_and_tomatoes(pruned.plant.parts))
+      "It carries {(before.0 - after.0).with_noun("leaf", "leaves")} and "
+        + "{(before.1 - after.1).with_noun("tomato", "tomatoes")}, which would go with it."
+    }
+    :cluster(
+      cluster
+    ) => "It's at {cluster.tomatoes.map(size => "{size}%").join(", ")} of full size. "
+      + if week_picked(game, at) is some(week) {
+        "It's picked in week {week} at {words.dollars(market.price(week))}."
+      } else {
+        "It can't ripen"
+      }
+    :removed => panic("the arrow is at a removed part")
+  }
+}
+
+fn leaves_and_tomatoes(parts: [Part]) -> (Int, Int) {
+  tomatoes =
+    parts.sum(one => if one.organ is :cluster(cluster) { cluster.tomatoes.size } else { 0 })
+  (parts.count(one => one.organ is :leaf(_)), tomatoes)
+}
+
+test "every walking card of a season is true, and whole at 80 by 24" {
+  var player = Player.new()
+  _ = player.press(wild(each(0, 1, 3, 7, 12, 19, 20, 25)))
+  game = copy player.state.game
+  needs = last_report(a_week_on(game)).needs
+  for at in walk.route(game.plant.parts) {
+    screen = player.press(right)
+    waiting = if game.plant.parts[at].is_undecided { "It's waiting." } else { "Not waiting." }
+    expect card_text(screen).starts_with("Needs {needs[at]} this week. {waiting}")
+    expect card_text(screen).contains(true_facts(game, at))
+    expect screen.contains("Outlook") and not screen.contains("…")
+  }
 }

@@ -112,6 +112,75 @@ fn cluster_question(cluster: Cluster, week: Size, ripe_week: Size) -> Question {
 expect cluster_question(Cluster.new(4), 20, 26).facts.contains("ripens in week 26")
 expect cluster_question(Cluster.new(4), 21, 27).facts.contains("can't ripen")
 
+// A decision as it's put on a walk, to a part that needn't be waiting for one.
+pub fn visit(game: Season, at: Size) -> Question {
+  subject = game.plant.parts[at]
+  keep = "it, and walk on"
+  match subject.organ {
+    :leaf(_) => Question {
+      title: "Walking: a leaf",
+      facts: leaf_visit(subject.age, leaf_work(game, at)),
+      keep,
+      thin: "it to half its size",
+      pinch: "it off",
+    }
+    :shoot(_) if subject.is_main_stem() => Question {
+      title: "Walking: the tip",
+      facts: "Careful: without its tip, the main stem would never bear anything new again.",
+      keep: "it, and end the walk",
+      thin: "",
+      pinch: "it to top the vine",
+    }
+    :shoot(shoot) => Question {
+      title: "Walking: a side shoot",
+      facts: shoot_visit(game.plant.parts.filter(each => each.parent == at)),
+      keep,
+      thin: "to stop at {shoot.thinned_nodes().with_noun("node", "nodes")}",
+      pinch: "it off",
+    }
+    :cluster(cluster) => Question {
+      title: "Walking: a cluster of {cluster.tomatoes.size}",
+      facts: cluster_visit(cluster, subject.ripe_week(game.week)),
+      keep,
+      thin: "to {cluster.tomatoes.size - 1}",
+      pinch: "it all off",
+    }
+    :removed => panic("a walk visits only living parts")
+  }
+}
+
+pub fn status(subject: Part) -> Text {
+  waiting = if subject.is_undecided { "It's waiting." } else { "Not waiting." }
+  "Needs {subject.need()} this week. {waiting}"
+}
+
+fn leaf_visit(age: Size, work: LeafWork) -> Text {
+  "It's {age.with_noun("week", "weeks")} old, and gets {work.lit}% of the light. "
+    + "This week it makes {work.made} sugar. Its shade costs {work.shade_cost}."
+}
+
+fn shoot_visit(carried: [Part]) -> Text {
+  leaves = carried.count(each => each.organ is :leaf(_))
+  tomatoes =
+    carried.sum(each => if each.organ is :cluster(cluster) { cluster.tomatoes.size } else { 0 })
+  "It carries {leaves.with_noun("leaf", "leaves")} and {tomatoes.with_noun("tomato", "tomatoes")}, "
+    + "which would go with it."
+}
+
+fn cluster_visit(cluster: Cluster, ripe_week: Size) -> Text {
+  picking = if ripe_week > season.weeks {
+    "It can't ripen this season."
+  } else {
+    "It's picked in week {ripe_week} at {dollars(market.price(ripe_week))}."
+  }
+
+  "It's at {sizes(cluster)} of full size.\n{picking}"
+}
+
+fn sizes(cluster: Cluster) -> Text {
+  cluster.tomatoes.map(size => "{100 * size / part.full_tomato}%").join(", ")
+}
+
 pub fn change_in_sold(change: Int) -> Text {
   if change < 0 { "{change} sold" } else { "+{change} sold" }
 }
@@ -122,9 +191,9 @@ pub fn next_harvest(game: Season) -> Text {
   clusters = game.plant.parts.filter(each => each.organ is :cluster(_))
   if clusters.max_by(each => each.age) is some(oldest) and oldest.organ is :cluster(cluster) {
     ripe_week = oldest.ripe_week(game.week)
-    sizes = cluster.tomatoes.map(size => "{100 * size / part.full_tomato}%").join(", ")
     if ripe_week <= season.weeks {
-      return "The next cluster ripens in week {ripe_week}. So far it's at {sizes} of full size."
+      return "The next cluster ripens in week {ripe_week}. "
+        + "So far it's at {sizes(cluster)} of full size."
     }
   }
 
