@@ -1,7 +1,10 @@
 // The state of the interface.
 import ./market { Sale }
 import ./neighbor
+import ./outlook
+import ./part { Choice }
 import ./season { Season }
+import ./vine
 import ./walk { Step }
 
 pub data App {
@@ -41,4 +44,24 @@ pub fn App.end_walk(edit self) {
   claim identical(@game, old @game)
 
   @walked_to = none
+}
+
+// Keeps or cuts the part at the arrow. A walk then moves on, unless the part was thinned.
+pub fn App.choose(edit self, choice: Choice) {
+  claim if (old self).arrow() is some(at) {
+    vine.is_tended(old @game.plant, at, choice, @game.plant)
+  }
+
+  // The outlook changes by just what the card promised.
+  claim if (old self).arrow() is some(at) {
+    outlook.total_sold(@game)
+      == outlook.total_sold(old @game) + outlook.change_in_sold(old @game, at, choice)
+  }
+
+  at = @arrow() else return
+  before = copy @game.plant.parts
+  @game.tend(at, choice)
+  if @walked_to is not none and choice is not :thin {
+    @walked_to = walk.next_survivor(before, at, @game.plant.parts)
+  }
 }

@@ -142,10 +142,7 @@ fn question_card(edit state: App, at: Size) {
   question = words.question(state.game, at)
   card(question.title, card_height, () => {
     ui.text(question.facts)
-    ui.spacer()
-    offer(edit state, at, :keep, question.keep)
-    offer(edit state, at, :thin, question.thin)
-    offer(edit state, at, :pinch, question.pinch)
+    offer_choices(edit state, at, question)
   })
 }
 
@@ -154,9 +151,17 @@ fn walking_card(edit state: App, at: Size) {
   card(visit.title, card_height, border_style: walk_style, () => {
     ui.label(words.status(state.game.plant.parts[at]), style: walk_style)
     ui.text(visit.facts)
+    offer_choices(edit state, at, visit)
   })
 
   if ui.is_pressed(:escape, help: "stop walking") { state.end_walk() }
+}
+
+fn offer_choices(edit state: App, at: Size, question: words.Question) {
+  ui.spacer()
+  offer(edit state, at, :keep, question.keep)
+  offer(edit state, at, :thin, question.thin)
+  offer(edit state, at, :pinch, question.pinch)
 }
 
 fn offer(edit state: App, at: Size, choice: Choice, detail: Str) {
@@ -170,7 +175,7 @@ fn offer(edit state: App, at: Size, choice: Choice, detail: Str) {
     }
   })
 
-  if ui.is_pressed(:char(key_for(choice))) { state.game.decide(choice) }
+  if ui.is_pressed(:char(key_for(choice))) { state.choose(choice) }
 }
 
 fn ready_card(edit state: App) {

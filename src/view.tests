@@ -618,3 +618,155 @@ test "every walking card of a season is true, and whole at 80 by 24" {
     expect screen.contains("Outlook") and not screen.contains("…")
   }
 }
+
+// ---- Cutting on a walk
+
+test "a swelling cluster can be thinned, and the arrow stays" {
+  var player = in_week_8()
+  before = player.press("cc")
+  expect before.lines()[12].contains(" 117 ")
+  expect harvests(before).join(" ") == "6/6 - 2/5 1/4 1/5 3/6 3/4"
+  expect card_text(before)
+    == "Needs 152 this week. Not waiting. It's at 47%, 43%, 43%, 42%, 41% of full size. "
+      + "It's picked in week 10 at $0.72. "
+      + "k keep it, and walk on t thin to 4 +5 sold p pinch it all off +9 sold"
+
+  after = player.press("t")
+  expect card_text(after).contains("Not waiting. It's at 47%, 43%, 43%, 42% of full size.")
+  expect harvests(after).join(" ") == "6/6 - 3/4 2/4 2/5 4/6 4/4"
+
+  next_week = player.press(" ")
+  expect next_week.contains("2,966 made = 2,820 used + 146 stored")
+  expect next_week.contains("Sold 6 for $4.80.")
+}
+
+test "tomatoes that are cut off are neither sold nor too small" {
+  var player = in_week_8()
+  screen = player.press("c")
+  expect card_text(screen).contains("100%, 100%, 99%, 98%, 94%, 92% of full size")
+  expect promise(screen, :pinch) == -5
+  expect player.press("cccccc") == screen
+  expect player.press("p ").contains("2,966 made = 2,832 used + 134 stored")
+  expect player.state.game.takings == Sale {}
+}
+
+test "a finished side shoot goes with everything on it" {
+  var player = in_week_8()
+  screen = player.press(right.repeat(4))
+  expect card_text(screen)
+    .starts_with("Needs 0 this week. Not waiting. It carries 3 leaves and 4 tomatoes")
+  expect promise(screen, :thin) is none and promise(screen, :pinch) == 1
+  expect walk.route(player.state.game.plant.parts).size == 24
+
+  // Nothing else reaches the picture's last ten columns.
+  after = player.press("p")
+  expect after.lines()[1..21].all(line => line.char_list()[31..41].all(char => char == ' '))
+  expect walk.route(player.state.game.plant.parts).size == 19
+  expect player.press(" ").contains("2,810 made = 2,725 used + 85 stored")
+}
+
+test "pinching the tip tops the vine, and ends the walk" {
+  var player = in_week_8()
+  screen = player.press(left)
+  expect screen.contains("Walking: the tip") and player.press("t") == screen
+  expect promise(screen, :thin) is none and promise(screen, :pinch) == 14
+  topped = player.press("p")
+  expect topped.contains("Nothing more to decide") and topped.contains("╳")
+
+  on_the_stem = player.state.game.plant.parts.count(one => one.parent == part.main_stem)
+  expect player.press(" ").contains("2,966 made = 2,809 used + 157 stored")
+  for title in ["An aging leaf", "A new leaf", "A new leaf", "Nothing more to decide"] {
+    expect player.press("").contains(title)
+    _ = player.press("k")
+  }
+
+  expect player.press(wild(18)).contains("The season is over")
+  expect player.state.game.plant.parts.count(one => one.parent == part.main_stem) == on_the_stem
+}
+
+test "a growing side shoot takes its waiting leaf with it" {
+  var player = Player.new()
+  screen = player.press(wild(3) + right.repeat(4))
+  expect card_text(screen).contains("It carries 2 leaves") and promise(screen, :pinch) == -9
+  expect player.press("p" + escape).contains("A new leaf")
+  expect player.press("k").contains("A cluster of")
+  expect player.press("k ").contains("761 made = 643 used + 118 stored")
+}
+
+test "a growing side shoot that's thinned stops where it is" {
+  var player = Player.new()
+  screen = player.press(wild(3) + right.repeat(4) + "t")
+  shoot = player.state.walked_to else panic("the arrow stays")
+  expect screen.contains("Needs 0 this week") and promise(screen, :thin) is none
+  expect player.state.game.plant.parts.count(one => one.is_undecided) == 3
+  expect player.press("\r ").contains("835 made = 670 used + 165 stored")
+
+  _ = player.press(wild(22))
+  borne = player.state.game.plant.parts.filter(one => one.parent == shoot)
+  expect borne.size == 2 and borne.all(one => one.organ is :leaf(_))
+}
+
+test "on a waiting part, a key answers its question" {
+  key = each("k", "t", "p")
+  expect screen_after(right.repeat(3) + key + escape) == screen_after(key)
+  expect screen_after(right.repeat(4) + key + escape).contains("A new leaf")
+  expect screen_after("kp k" + "c" + key + escape) == screen_after("kp k" + key)
+}
+
+test "on any other part, k just walks on" {
+  expect screen_after(right + "k") == screen_after(right + right)
+  expect screen_after(left + "k") == screen_after("")
+}
+
+test "a cluster of seven shows every size and both cuts" {
+  var player = Player.new(), seen = 0
+  for _ in 0..season.weeks {
+    for bearer in copy player.state.game.plant.parts {
+      if bearer.organ is not :cluster(_) { continue }
+      screen = player.press("c")
+      if screen.contains("a cluster of 7") {
+        expect card_text(screen).count("%") == 7 and not screen.contains("…")
+        expect promise(screen, :thin) is not none and promise(screen, :pinch) is not none
+        seen += 1
+      }
+    }
+
+    _ = player.press(wild(1))
+  }
+
+  expect seen > 0
+}
+
+test "a vine that's topped and bare has no walk, and still sees the season out" {
+  var player = Player.new()
+  bare = player.press(right + "ppppp")
+  expect bare.contains("Nothing more to decide") and bare.contains("Outlook")
+  for key in [right, left, "c"] { expect player.press(key) == bare }
+  expect player.press(" ".repeat(26)).contains("You earned $0.00")
+}
+
+test "the change that a walking card promises is what the outlook then shows" {
+  seed = u32(each(1, 2, 3))
+  var player = Player.new(seed), rng = random.new(seed)
+  for _ in 0..season.weeks {
+    _ = player.press([right, right, "c", "c", left][rng.below(5)].repeat(rng.between(1, 8)))
+    check_promise(
+      edit player.session,
+      edit player.state,
+      if rng.below(3) == 0 { :pinch } else { :thin },
+    )
+    _ = player.press(wild(1))
+  }
+}
+
+test "random walks and cuts play a whole season on any size of terminal" {
+  seed = u32(each(0..3))
+  var player = Player.new(seed, each((1, 1), (20, 6), (80, 24), (200, 70))), rng = random.new(seed)
+  keys = [right, right, right, left, "c", "c", escape, "k", "t", "t", "p", "\r", " ", " ", "\x1b[A"]
+  for _ in 0..1500 {
+    if player.state.game.is_over() { break }
+    _ = player.press(keys[rng.below(keys.size)])
+  }
+
+  expect player.state.game.is_over() and player.state.walked_to is none
+}
