@@ -10,6 +10,9 @@ import ./picture
 import ./season { Season }
 import ./words
 
+const wanted_columns = 80
+const wanted_rows = 24
+
 const card_width = 39
 const card_height = 9
 const scroll_step = 4
@@ -25,7 +28,13 @@ table key_for(choice: Choice) -> Char {
 
 // This runs again after every key, so it changes the state only inside a handler.
 pub fn show(edit state: App) {
-  heading(state.game)
+  ui.with_size((columns, rows) => {
+    whole_screen(edit state, is_cramped: columns < wanted_columns or rows < wanted_rows)
+  })
+}
+
+fn whole_screen(edit state: App, is_cramped: Bool) {
+  heading(state.game, title_or_notice("Pinch It or Keep It", is_cramped))
   if not state.game.is_over() {
     walking_keys(edit state)
     week_keys(edit state)
@@ -37,7 +46,14 @@ pub fn show(edit state: App) {
   if ui.is_pressed(:char('?'), help: "help") { state.shows_help = true }
   if ui.is_pressed(:char('q'), help: "quit") { ui.quit() }
   ui.key_help()
-  if state.shows_help { help_dialog(edit state) }
+  if state.shows_help {
+    help_dialog(edit state, title_or_notice("How to play", is_cramped))
+  }
+}
+
+// A small terminal has no row to spare, so the notice takes the place of a title.
+fn title_or_notice(title: Str, is_cramped: Bool) -> Text {
+  if is_cramped { "Game wants {wanted_columns} by {wanted_rows}" } else { title }
 }
 
 // A second line of key help would crowd out the outlook, so some keys are listed only on a walk,
@@ -92,8 +108,8 @@ fn vine_window(edit state: App, rows: Size) {
   if ui.is_pressed(:down, help: hint(state, "look")) { state.scrolled_to = bottom - scroll_step }
 }
 
-fn help_dialog(edit state: App) {
-  ui.dialog("help", "How to play", width: :fixed(76), gap: 1, () => {
+fn help_dialog(edit state: App, title: Str) {
+  ui.dialog("help", title, width: :fixed(76), gap: 1, () => {
     for paragraph in words.how_to_play { ui.text(paragraph) }
     if ui.is_pressed(:escape, help: "back") or ui.is_pressed(:char('?')) {
       state.shows_help = false
@@ -104,12 +120,11 @@ fn help_dialog(edit state: App) {
   })
 }
 
-fn heading(game: Season) {
+fn heading(game: Season, title: Str) {
   ui.row(gap: 2, padding: (1, 0), style: Style { reverse: true }, () => {
-    ui.label("Pinch It or Keep It", style: Style { bold: true })
-    if not game.is_over() { ui.label(words.calendar(game)) }
+    ui.label(title, style: Style { bold: true }, width: :fixed(title.size))
+    if game.is_over() { ui.spacer() } else { ui.label(words.calendar(game), width: :fill) }
 
-    ui.spacer()
     ui.label("{game.takings.sold} sold")
     ui.label(words.dollars(game.takings.cents), style: Style { bold: true })
   })

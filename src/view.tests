@@ -770,3 +770,21 @@ test "random walks and cuts play a whole season on any size of terminal" {
 
   expect player.state.game.is_over() and player.state.walked_to is none
 }
+
+// ---- Small terminals
+
+test "below 80 by 24, the screen says what it wants, and the keys still work" {
+  var player = Player.new(3, each((80, 23), (79, 24), (60, 24), (200, 10), (30, 50)))
+  for keys in ["", right, "p", "?", "?", wild(26)] {
+    expect player.press(keys).contains("Game wants 80 by 24")
+  }
+
+  expect player.state.game.is_over() and player.state.game.plant.parts[1].organ is :removed
+}
+
+test "the notice goes once the terminal is large enough" {
+  var player = Player.new(3, (60, 24))
+  expect player.press("").contains("80 by 24")
+  player.session.resize(each((80, 24), (120, 50)))
+  expect not player.press("").contains("80 by 24")
+}
