@@ -75,6 +75,13 @@ test "the help fits, and no key reaches the vine while it's open" {
   expect screen_after("?p\r ?") == screen_after("")
 }
 
+test "the help and the key line explain walking" {
+  expect screen_after("?").contains("Right and Left walk the vine")
+  expect screen_after("?").contains("│ escape back")
+  expect screen_after("").lines()[23].starts_with("right walk")
+  expect screen_after(right).lines()[23].contains("c cluster  escape stop walking")
+}
+
 test "the arrows look along the vine, until the next decision" {
   (up, down, pot) = ("\x1b[A", "\x1b[B", "▜█████▛")
   expect not screen_after(wild(20)).contains(pot)

@@ -10,11 +10,14 @@ import ./vine
 pub const how_to_play: List<Text> = [
   "Grow as many full-size tomatoes as you can in {season.weeks} weeks, and earn more than your "
     + "neighbor. The market pays nothing for a small one.",
-  "Leaves make sugar, but shade those below. An old, shaded leaf can cost more than it makes.",
-  "Every part draws on the same sugar. When there's too little, all go short in proportion: "
-    + "shoots slow down, and leaves and tomatoes stay small.",
-  "A tomato needs {part.full_tomato} sugar in {part.ripening_weeks} weeks. It takes little at first, "
-    + "and draws hardest {part.hungriest_age} weeks after you keep it, when it's too late to thin.",
+  "Leaves make sugar, but shade those below. An old, shaded leaf can cost more than it makes. "
+    + "Every part draws on the same sugar. When there's too little, all go short in proportion: "
+    + "shoots slow down, and leaves and tomatoes stay small. A tomato needs {part.full_tomato} sugar "
+    + "in {part.ripening_weeks} weeks, and draws hardest {part.hungriest_age} weeks after it flowers.",
+  "Right and Left walk the vine, c goes to the next cluster, and Escape ends the walk. In any "
+    + "week, t thins the part at the arrow, p pinches it off, and k keeps it. Cuts are final. Each "
+    + "shows how it would change the outlook's total sold, but not what it costs after those "
+    + "{part.ripening_weeks} weeks.",
   "The outlook shows each week's sugar, and how many of its tomatoes should sell. It assumes that "
     + "you keep what's on the vine now, then prune as your neighbor does, with "
     + "{neighbor.flowers_per_cluster} flowers to a cluster, and that the weather is fair after next week.",

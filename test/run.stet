@@ -1,6 +1,6 @@
 // Types into the built program, PROGRAM, on a terminal of its own, and checks what it draws.
 //
-// It plays one season through and quits. Whole screens are tested in src/view.tests.
+// It takes a walk, plays one season through and quits. Whole screens are tested in src/view.tests.
 import exec
 import net
 import settings
@@ -30,6 +30,10 @@ fn main() {
   var screen = tui.Pane.new(80, 24, 0)
   wait_for(terminal, edit screen, "A new leaf")
   terminal.add("k".bytes)
+  wait_for(terminal, edit screen, "A side shoot")
+  terminal.add("\x1b[D".bytes)
+  wait_for(terminal, edit screen, "Walking: the tip")
+  terminal.add("\x1b".bytes)
   wait_for(terminal, edit screen, "A side shoot")
   terminal.add("\r ".repeat(26).bytes)
   wait_for(terminal, edit screen, "The season is over")
