@@ -54,8 +54,11 @@ pub fn App.choose(edit self, choice: Choice) {
 
   // The outlook changes by just what the card promised.
   claim if (old self).arrow() is some(at) {
-    outlook.total_sold(@game)
-      == outlook.total_sold(old @game) + outlook.change_in_sold(old @game, at, choice)
+    if outlook.change_in_sold(old @game, at, choice) returns promised {
+      if outlook.total_sold(old @game) returns was {
+        if outlook.total_sold(@game) returns now { now == was + promised }
+      }
+    }
   }
 
   at = @arrow() else return

@@ -38,7 +38,7 @@ pub type Vine { pub readonly parts: List<Part>, pub readonly ledger: Ledger }
   claim @parts.size > 0
     and not @parts[main_stem].is_undecided
     and @parts[main_stem].organ is :shoot(stem)
-    and (stem.max_nodes is none or stem.is_stopped())
+    and (stem.max_nodes is none or stem.max_nodes == stem.nodes())
 
   // Once it's topped, it stays just as it is.
   claim every method {
