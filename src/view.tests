@@ -612,7 +612,7 @@ fn leaves_and_tomatoes(parts: [Part]) -> (Int, Int) {
   (parts.count(one => one.organ is :leaf(_)), tomatoes)
 }
 
-test "every walking card of a season is true, and whole at 80 by 24" {
+test "every walking card is true, and whole at 80 by 24" {
   var player = Player.new()
   _ = player.press(wild(each(0, 1, 3, 7, 12, 19, 20, 25)))
   game = copy player.state.game
@@ -768,11 +768,13 @@ test "the change that a walking card promises is what the outlook then shows" {
 
 test "random walks and cuts play a whole season on any size of terminal" {
   seed = u32(each(0..3))
-  var player = Player.new(seed, each((1, 1), (20, 6), (80, 24), (200, 70))), rng = random.new(seed)
+  size = each((1, 1), (20, 6), (80, 24), (200, 70))
+  var player = Player.new(seed, size), rng = random.new(seed)
   keys = [right, right, right, left, "c", "c", escape, "k", "t", "t", "p", "\r", " ", " ", "\x1b[A"]
   for _ in 0..1500 {
     if player.state.game.is_over() { break }
-    _ = player.press(keys[rng.below(keys.size)])
+    screen = player.press(keys[rng.below(keys.size)])
+    if size == (80, 24) { expect not screen.contains("…") }
   }
 
   expect player.state.game.is_over() and player.state.walked_to is none
