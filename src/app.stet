@@ -52,6 +52,9 @@ pub fn App.choose(edit self, choice: Choice) {
     vine.is_tended(old @game.plant, at, choice, @game.plant)
   }
 
+  // Tomatoes that are cut off earn nothing, and count as neither sold nor too small.
+  claim @game.takings == old @game.takings
+
   // The outlook changes by just what the card promised.
   claim if (old self).arrow() is some(at) {
     if outlook.change_in_sold(old @game, at, choice) returns promised {
