@@ -1,7 +1,7 @@
 # Notes
 
 ## Open questions
-- Should a card warn of what a cut costs after the outlook's seven weeks? Its figure is the change in the outlook, as asked, so topping the vine in week 8 can show "+14 sold" though it gives up most of the later crop. Today only the help and the tip's own warning say so.
+None.
 
 ## Rules that must always hold
 1. The sugar that my vine has made always equals the sugar used plus the sugar stored, in whole units.
@@ -13,6 +13,8 @@
 7. Nothing lives on a side shoot that I've pinched off.
 8. Looking changes nothing: a walk without cuts or answers leaves the season as it was.
 9. The change that a card promises for a cut is exactly what the outlook shows once I make it.
+10. A cut's figure never draws on weather or flowers that I haven't been shown.
+11. The figures are only advice. They never change how my vine grows, what it earns, or my neighbor's takings.
 
 ## Other rules that a player would notice
 - The vine stores at most 200 sugar. The roots take any more that's spare, and it counts as used.
@@ -32,7 +34,9 @@
 - A walk goes from the ground up, then left, middle, right, with a leaf before its cluster. A side shoot counts on its own side at the height where it joins. The tip is last, and once it's pinched it's no longer on the walk.
 - On a walk, c goes to the first cluster beyond the arrow, whatever part that's at.
 - Enter with nothing waiting, and Space with something waiting, do nothing, and so don't end a walk.
-- A side shoot's card counts flowers as tomatoes. A cut that leaves the outlook's total as it is shows "+0 sold".
+- A side shoot's card counts flowers as tomatoes.
+- A cut's figure is how many more or fewer tomatoes would sell from this week through week 26, on the outlook's assumptions. A cut that makes no difference shows "+0 sold".
+- The outlook's title has that total for the vine as it is, since its seven rows no longer add up to it and rule 9 needs it shown. Tomatoes that have already sold aren't in it.
 - Below 80 by 24, the screen says that the game wants that size, and play goes on. The picture doesn't pan sideways.
 - Each week, clusters come up after the leaves and shoots. Nothing comes up once the last week has passed.
 - If two clusters will ripen together, "the next cluster" is the one that came up first.
