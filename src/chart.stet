@@ -4,6 +4,7 @@ import extra/tui { Run, Style }
 import ./market { Sale }
 import ./outlook { Forecast }
 import ./part
+import ./season
 
 const bar_width = 19
 
@@ -19,9 +20,11 @@ table Band | glyph: Str | style: Style {
 
 fn Band.run(self, cells: Size) -> Run { Run { text: @glyph.repeat(cells), style: @style } }
 
-// `subject` is the position of the part that the legend calls "this".
-pub fn show(weeks: [Forecast], subject: Size?) {
-  ui.panel("Outlook", height: :fixed(height), padding: (1, 0), () => {
+// `left_to_sell` counts beyond `weeks`, to the season's end. `subject` is the position of the part
+// that the legend calls "this".
+pub fn show(weeks: [Forecast], left_to_sell: Int, subject: Size?) {
+  title = "Outlook: {left_to_sell} to sell by week {season.weeks}"
+  ui.panel(title, height: :fixed(height), padding: (1, 0), () => {
     ui.label("wk {"sugar needed".pad_end(bar_width)} spare   sold", style: Style { dim: true })
     if weeks.map(ahead => max(ahead.supply, ahead.needs.sum())).max() is some(scale) {
       for ahead in weeks { ui.styled_text(row(ahead, subject, scale), wraps: false) }

@@ -16,12 +16,22 @@ pub data Forecast { week: Size, supply: Sugar, needs: List<Sugar>, sale: Sale }
 
 // Runs until today's flowers ripen, or the season ends.
 pub fn forecasts(game: Season) -> List<Forecast> {
-  var plant = copy game.plant, weeks = List<Forecast>()
+  grow_on(game.plant, game.week, expected_skies(game).first_items(part.ripening_weeks))
+}
+
+// How many tomatoes should sell from this week through the season's last.
+pub fn left_to_sell(game: Season) -> Int {
+  grow_on(game.plant, game.week, expected_skies(game)).sum(ahead => ahead.sale.sold)
+}
+
+// Grows the vine for a week under each sky. It isn't given the seed, which would tell it what's
+// really to come.
+fn grow_on(take plant: Vine, first_week: Size, skies: [Sky]) -> List<Forecast> {
+  var weeks = List<Forecast>()
   plant.keep_the_rest()
-  for week in game.week..min(game.week + part.ripening_weeks, season.weeks + 1) {
-    stored = plant.ledger.stored
-    report =
-      plant.pass_week(season.sun(week, expected_sky(game, week)), neighbor.flowers_per_cluster)
+  for offset, sky in skies {
+    (week, stored) = (first_week + offset, plant.ledger.stored)
+    report = plant.pass_week(season.sun(week, sky), neighbor.flowers_per_cluster)
     weeks.push(Forecast {
       week,
       supply: stored + report.made.sum(),
@@ -46,6 +56,9 @@ pub fn change_in_sold(game: Season, at: Size, choice: Choice) -> Int {
   total_sold(trial) - total_sold(game)
 }
 
-fn expected_sky(game: Season, week: Size) -> Sky {
-  if week < game.week + known_weeks { game.sky(week) } else { :fair }
+// The sky for each week that's left.
+fn expected_skies(game: Season) -> List<Sky> {
+  List.filled_by(season.weeks + 1 - game.week, offset => {
+    if offset < known_weeks { game.sky(game.week + offset) } else { :fair }
+  })
 }

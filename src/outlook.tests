@@ -59,5 +59,41 @@ test "it shows today's flowers drawing hardest four weeks from now" {
 }
 
 test "it doesn't give away later weather" {
-  expect expected_sky(Season.new(each(1, 2, 3)), each(3..=7)) == :fair
+  expect expected_skies(Season.new(each(1, 2, 3)))[2..] == List.filled(24, Sky.fair)
+}
+
+// A slow model of README.md's words: what sells from now on, a week at a time.
+fn sold_by_the_end(game: Season) -> Int {
+  var plant = copy game.plant, sold = 0
+  for week in game.week..=26 {
+    while plant.question() is some(at) {
+      is_on_it_now = week == game.week
+      plant.decide(if is_on_it_now { :keep } else { neighbor.rule_of_thumb(plant.parts[at], week) })
+    }
+
+    sky = if week <= game.week + 1 { game.sky(week) } else { :fair }
+    sold += plant.pass_week(season.sun(week, sky), flowers: 3).picked.count(size => size == 100)
+  }
+
+  sold
+}
+
+test "what's left to sell runs from this week through week 26" {
+  game = wild_until(each(1, 2, 3), each(1..=27))
+  expect left_to_sell(game) == sold_by_the_end(game)
+}
+
+test "what's left to sell comes true, if the later weeks are fair" {
+  week = each(17..=26)
+  var game = wild_until(seed_with_fair_weeks(min(week + 2, 26), 26), week)
+  promised = game.takings.sold + left_to_sell(game)
+  game.keep_the_rest()
+  while not game.is_over() {
+    game.pass_week()
+    while game.plant.question() is some(at) {
+      game.decide(neighbor.rule_of_thumb(game.plant.parts[at], game.week))
+    }
+  }
+
+  expect game.takings.sold == promised
 }

@@ -90,7 +90,7 @@ fn greenhouse(edit state: App, rows: Size) {
       // On a short terminal, the decision matters more than the outlook.
       has_room = rows >= card_height + chart.height
       if has_room and not state.game.is_over() {
-        chart.show(outlook.forecasts(state.game), state.arrow())
+        chart.show(outlook.forecasts(state.game), outlook.left_to_sell(state.game), state.arrow())
       }
     })
   })

@@ -378,6 +378,16 @@ test "the outlook's rows are the forecasts for the vine as it is now" {
   })
 }
 
+test "the outlook's title has what's left to sell, and the rows add up to it in the last weeks" {
+  play_at_random(each(1, 2, 3), (game, screen) => {
+    if game.is_over() { return }
+
+    total = outlook.left_to_sell(game)
+    expect screen.contains("╭ Outlook: {total} to sell by week 26 ─")
+    if game.week >= 20 { expect shown_total(screen) == total }
+  })
+}
+
 // The outlook's "sold" column, with a dash for a week that has no harvest.
 fn harvests(screen: Str) -> List<Text> {
   screen.lines()[12..19].map(line => {
