@@ -55,11 +55,11 @@ pub fn App.choose(edit self, choice: Choice) {
   // Tomatoes that are cut off earn nothing, and count as neither sold nor too small.
   claim @game.takings == old @game.takings
 
-  // The outlook changes by just what the card promised.
+  // The outlook's total changes by just what the card promised.
   claim if (old self).arrow() is some(at) {
     if outlook.change_in_sold(old @game, at, choice) returns promised {
-      if outlook.total_sold(old @game) returns was {
-        if outlook.total_sold(@game) returns now { now == was + promised }
+      if outlook.left_to_sell(old @game) returns was {
+        if outlook.left_to_sell(@game) returns now { now == was + promised }
       }
     }
   }

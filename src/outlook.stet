@@ -24,6 +24,13 @@ pub fn left_to_sell(game: Season) -> Int {
   grow_on(game.plant, game.week, expected_skies(game)).sum(ahead => ahead.sale.sold)
 }
 
+// How making this choice for the part at `at` would change what's left to sell.
+pub fn change_in_sold(game: Season, at: Size, choice: Choice) -> Int {
+  var trial = copy game
+  trial.tend(at, choice)
+  left_to_sell(trial) - left_to_sell(game)
+}
+
 // Grows the vine for a week under each sky. It isn't given the seed, which would tell it what's
 // really to come.
 fn grow_on(take plant: Vine, first_week: Size, skies: [Sky]) -> List<Forecast> {
@@ -45,15 +52,6 @@ fn grow_on(take plant: Vine, first_week: Size, skies: [Sky]) -> List<Forecast> {
   }
 
   weeks
-}
-
-pub fn total_sold(game: Season) -> Int { forecasts(game).sum(ahead => ahead.sale.sold) }
-
-// How making this choice for the part at `at` would change the total.
-pub fn change_in_sold(game: Season, at: Size, choice: Choice) -> Int {
-  var trial = copy game
-  trial.tend(at, choice)
-  total_sold(trial) - total_sold(game)
 }
 
 // The sky for each week that's left.

@@ -1,3 +1,5 @@
+import ./walk
+
 fn wild_until(seed: u32, week: Size) -> Season {
   var game = Season.new(seed)
   while game.week < week {
@@ -81,6 +83,22 @@ fn sold_by_the_end(game: Season) -> Int {
 test "what's left to sell runs from this week through week 26" {
   game = wild_until(each(1, 2, 3), each(1..=27))
   expect left_to_sell(game) == sold_by_the_end(game)
+}
+
+test "a cut's figure is how many more would sell by the end with it than without" {
+  game = wild_until(each(1, 3), each(1, 4, 8, 19, 20, 26))
+  without = sold_by_the_end(game)
+  for at in walk.route(game.plant.parts) {
+    for cut in [Choice.thin, :pinch] {
+      var pruned = copy game
+      pruned.tend(at, cut)
+      expect change_in_sold(game, at, cut) == sold_by_the_end(pruned) - without
+    }
+  }
+}
+
+test "topping a young vine shows as a loss" {
+  expect change_in_sold(wild_until(each(1, 2, 3), each(1..=8)), part.main_stem, :pinch) < 0
 }
 
 test "what's left to sell comes true, if the later weeks are fair" {

@@ -232,7 +232,7 @@ test "a side shoot's card says what it will cost and bear" {
   said = card_text(screen_after("k"))
   expect said.starts_with("It needs 40 sugar a week for 4 weeks.")
   expect said.ends_with(
-    "k keep for 3 leaves and a cluster t thin to 1 leaf in 1 week +0 sold p pinch it off +0 sold"
+    "k keep for 3 leaves and a cluster t thin to 1 leaf in 1 week -3 sold p pinch it off -3 sold"
   )
 }
 
@@ -384,7 +384,9 @@ test "the outlook's title has what's left to sell, and the rows add up to it in 
 
     total = outlook.left_to_sell(game)
     expect screen.contains("╭ Outlook: {total} to sell by week 26 ─")
-    if game.week >= 20 { expect shown_total(screen) == total }
+    if game.week >= 20 {
+      expect harvests(screen).filter_map(week => week.cut('/').0.to_int()).sum() == total
+    }
   })
 }
 
@@ -397,7 +399,8 @@ fn harvests(screen: Str) -> List<Text> {
 }
 
 fn shown_total(screen: Str) -> Int {
-  harvests(screen).filter_map(week => week.cut('/').0.to_int()).sum()
+  title = screen.cut_text("Outlook: ").1 else panic("the outlook is on the screen")
+  title.cut(' ').0.to_int() else panic("its title has a total")
 }
 
 // The change that the card shows beside this cut. It's none if the cut isn't on offer.
@@ -686,7 +689,7 @@ test "pinching the tip tops the vine, and ends the walk" {
   var player = in_week_8()
   screen = player.press(left)
   expect screen.contains("Walking: the tip") and player.press("t") == screen
-  expect promise(screen, :thin) is none and promise(screen, :pinch) == 14
+  expect promise(screen, :thin) is none and promise(screen, :pinch) == -16
   topped = player.press("p")
   expect topped.contains("Nothing more to decide") and topped.contains("╳")
 
@@ -704,7 +707,7 @@ test "pinching the tip tops the vine, and ends the walk" {
 test "a growing side shoot takes its waiting leaf with it" {
   var player = Player.new()
   screen = player.press(wild(3) + right.repeat(4))
-  expect card_text(screen).contains("It carries 2 leaves") and promise(screen, :pinch) == -9
+  expect card_text(screen).contains("It carries 2 leaves") and promise(screen, :pinch) == -12
   expect player.press("p" + escape).contains("A new leaf")
   expect player.press("k").contains("A cluster of")
   expect player.press("k ").contains("761 made = 643 used + 118 stored")
@@ -788,6 +791,52 @@ test "random walks and cuts play a whole season on any size of terminal" {
   }
 
   expect player.state.game.is_over() and player.state.walked_to is none
+}
+
+// ---- A cut's figure counts to the end of the season
+
+// The screen in this week of seed 3, with everything kept so far, after these keys.
+fn in_week(week: Size, keys: Str = "") -> Text {
+  var player = Player.new()
+  player.press(wild(week - 1) + keys)
+}
+
+test "a new leaf's question in week 8 has a figure for each cut" {
+  screen = in_week(8)
+  expect screen.contains("A new leaf") and card_text(screen).contains("will shade 13 leaves")
+  expect card_text(screen).ends_with("t thin it to half its size +0 sold p pinch it off +5 sold")
+}
+
+test "cutting a swelling cluster in week 8 sells more" {
+  said = card_text(in_week(8, "cc"))
+  expect said.contains("It's at 47%, 43%, 43%, 42%, 41% of full size.")
+  expect said.ends_with("t thin to 4 +5 sold p pinch it all off +9 sold")
+}
+
+test "a cluster of seven in week 12 has room for a figure of two digits" {
+  screen = in_week(12, "cccc")
+  said = card_text(screen)
+  expect said.contains("It's at 19%, 17%, 16%, ") and said.count("%") == 7
+  expect said.ends_with("t thin to 6 +1 sold p pinch it all off +13 sold")
+  expect not screen.contains("…")
+}
+
+test "topping pays in week 20, and the tip still warns" {
+  said = card_text(in_week(20, left))
+  expect said.contains("Careful: without its tip, the main stem would never bear anything new")
+  expect said.ends_with("p pinch it to top the vine +4 sold")
+}
+
+test "nothing after the last week counts" {
+  said = card_text(in_week(26, "cc"))
+  expect said.contains("It's at 53%, 49%, 47%, 45%, 41%, 39% of full size.")
+  expect said.ends_with("t thin to 5 +0 sold p pinch it all off +0 sold")
+}
+
+test "the figures leave the crops as they were" {
+  said = card_text(in_week(27))
+  expect said.contains("You earned $8.36 11 sold, 73 too small")
+  expect said.contains("Your neighbor earned $29.28 51 sold")
 }
 
 // ---- Small terminals
