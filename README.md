@@ -22,7 +22,9 @@ It wants 80 by 24 or larger, and a font that has braille characters. On a smalle
 | r, n | Replays the season or plants a new vine, once it's over |
 | ?, q | Explains the game, or quits |
 
-The outlook shows the next seven weeks' sugar, and how many tomatoes should sell in each. Tomatoes can catch up after a mild shortage, but even a slight one in their last week can leave them small. When the "sold" column turns red it's time to thin the new flowers, or to walk the vine and cut what it can't carry. Each cut on a card shows how it would change the outlook's total, such as "+5 sold". That covers only those seven weeks.
+The outlook shows the next seven weeks' sugar, and how many tomatoes should sell in each. Tomatoes can catch up after a mild shortage, but even a slight one in their last week can leave them small. When the "sold" column turns red it's time to thin the new flowers, or to walk the vine and cut what it can't carry.
+
+The outlook's title says how many should sell from this week through week 26. Each cut on a card has a figure, such as "+5 sold", which is how many more or fewer of those would sell with the cut than without it. So it counts to the end of the season, and not just the seven weeks in the rows. Like the outlook, it assumes that you keep what's on the vine now and then prune as your neighbor does, with three flowers to each new cluster, and that the weather is fair after next week.
 
 ## Walking
 You can cut any part in any week. Right starts a walk at the lowest part, and Left at the tip. It goes from the ground up, and from left to right. The picture follows the arrow, and the outlook's "this" is that part. The yellow card says what the part needs this week and whether it's waiting for a decision, and:

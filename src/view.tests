@@ -833,6 +833,18 @@ test "nothing after the last week counts" {
   expect said.ends_with("t thin to 5 +0 sold p pinch it all off +0 sold")
 }
 
+test "the help says what a figure counts, and all of it fits" {
+  screen = in_week(1, "?")
+  inside = screen.lines().filter_map(line => line.split_text("│").get(1))
+  said = inside.join(" ").words().list().join(" ")
+  expect said.starts_with(words.how_to_play.join(" ") + " escape back")
+  expect said.contains(
+    "change in tomatoes sold, and counts from this week to the end of the season."
+  )
+  expect not said.contains("what it costs after")
+  expect screen.lines()[1].contains("╭ How to play") and not screen.contains("…")
+}
+
 test "the figures leave the crops as they were" {
   said = card_text(in_week(27))
   expect said.contains("You earned $8.36 11 sold, 73 too small")

@@ -15,11 +15,11 @@ pub const how_to_play: List<Text> = [
     + "shoots slow down, and leaves and tomatoes stay small. A tomato needs {part.full_tomato} sugar "
     + "in {part.ripening_weeks} weeks, and draws hardest {part.hungriest_age} weeks after it flowers.",
   "Right and Left walk the vine, c goes to the next cluster, and Escape ends the walk. In any "
-    + "week, t thins the part at the arrow, p pinches it off, and k keeps it. Cuts are final. Each "
-    + "shows how it would change the outlook's total sold, but not what it costs after those "
-    + "{part.ripening_weeks} weeks.",
-  "The outlook shows each week's sugar, and how many of its tomatoes should sell. It assumes that "
-    + "you keep what's on the vine now, then prune as your neighbor does, with "
+    + "week, t thins the part at the arrow, p pinches it off, and k keeps it. Cuts are final. A "
+    + "cut's figure is the change in tomatoes sold, and counts from this week to the end of the "
+    + "season.",
+  "The outlook shows each week's sugar, and how many tomatoes should sell. It and the figures "
+    + "assume that you keep what's on the vine now, then prune as your neighbor does, with "
     + "{neighbor.flowers_per_cluster} flowers to a cluster, and that the weather is fair after next week.",
 ]
 
