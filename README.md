@@ -45,7 +45,8 @@ These hold for every seed, whatever you choose.
 - **Questions.** Until the season ends, every new part comes up for a decision, as does each leaf at eight weeks old and every four after, and nothing else does. Clusters come last. A week doesn't pass while a part is undecided, and does when none is.
 - **Choices.** Keeping, thinning or pinching changes only the part at the arrow, and what's on it if it's a side shoot that's pinched. It leaves the accounts and the takings alone, and keeping the rest prunes nothing. Thinning halves a leaf, limits a side shoot to the nodes that it has or else to one, or takes off a cluster's tip tomato if it has others. The main stem can be topped, but never thinned or removed.
 - **Looking.** Taking a step of a walk, or ending one, leaves the season just as it was. A walk's route has every living part but a topped stem, and nothing else. Its order, and where the arrow goes after a choice, are only tested.
-- **Promises.** A cut changes the outlook's total sold by exactly the figure that's worked out for its card. That the card and the outlook print those figures is only tested.
+- **Promises.** A cut changes the outlook's total for the rest of the season by exactly the figure that's worked out for its card. That the total is the right one, and that the card and the outlook print those figures, is only tested.
+- **No peeking.** Two games in the same week, with the same vine and the same sky this week and next, have the same total and the same figure for every cut. So neither draws on later weather, or on flowers that aren't on the vine yet.
 - **Shade.** A leaf is in shade if, and only if, another leaf is higher up, and those in its own lane count twice. Nothing level with it or below it changes its light. Each week it makes sugar in proportion to that light, its size, its vigor and that week's sun. How vigor fades, and how strong the sun is, are only tested.
 
 The proofs stop at the rules, and don't cover what the screen shows. They say what happens when a call returns, and not that the game can't crash: indexes, sums and ranges that the compiler can't prove are checked at run time.
@@ -55,6 +56,7 @@ Besides what's named above:
 - That the cards, the heading, the news and the result agree with what the vine did or goes on to do, on every screen of at least three seasons that are played at random. A side shoot's card is tested against what it would bear with sugar to spare.
 - That the walking cards are true and whole at 80 by 24, for every part in eight sample weeks of one season, and that a leaf's shade costs what the others gain when it's pinched.
 - That each key makes the choice that it stands for.
+- That the total and the figures count from this week through week 26, against a slow model.
 - That the outlook comes true if the weather and the pruning are as it assumes, and that the screen shows its figures.
 - The picture, the layout, and putting the terminal back.
 - That the game is worth playing: neglect earns little, and going by the outlook beats the neighbor on average.

@@ -31,6 +31,31 @@ pub fn change_in_sold(game: Season, at: Size, choice: Choice) -> Int {
   left_to_sell(trial) - left_to_sell(game)
 }
 
+// The player is shown the week, the vine, this week's sky and, if the season has one, next week's.
+// The seeds may differ, and so may all the weather and flowers that are still to come.
+spec fn look_alike(game: Season, other: Season) -> Bool {
+  other.week == game.week
+    and identical(other.plant, game.plant)
+    and other.sky(game.week) == game.sky(game.week)
+    and if game.week < season.weeks { other.sky(game.week + 1) == game.sky(game.week + 1) }
+}
+
+// A cut's figure never draws on weather or flowers that the player hasn't been shown.
+pub proof fn figure_gives_nothing_away(game: Season, other: Season, at: Size, choice: Choice) {
+  require look_alike(game, other)
+  claim if change_in_sold(game, at, choice) returns figure {
+    if change_in_sold(other, at, choice) returns same { same == figure }
+  }
+}
+
+// Nor does the outlook's total.
+pub proof fn total_gives_nothing_away(game: Season, other: Season) {
+  require look_alike(game, other)
+  claim if left_to_sell(game) returns total {
+    if left_to_sell(other) returns same { same == total }
+  }
+}
+
 // Grows the vine for a week under each sky. It isn't given the seed, which would tell it what's
 // really to come.
 fn grow_on(take plant: Vine, first_week: Size, skies: [Sky]) -> List<Forecast> {
@@ -56,6 +81,11 @@ fn grow_on(take plant: Vine, first_week: Size, skies: [Sky]) -> List<Forecast> {
 
 // The sky for each week that's left.
 fn expected_skies(game: Season) -> List<Sky> {
+  claim game.week + result.size - 1 == 26
+  claim every offset, sky in result {
+    sky == if offset <= 1 { game.sky(game.week + offset) } else { :fair }
+  }
+
   List.filled_by(season.weeks + 1 - game.week, offset => {
     if offset < known_weeks { game.sky(game.week + offset) } else { :fair }
   })
