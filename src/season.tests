@@ -51,7 +51,6 @@ test "different seeds bring different luck" {
     != List.filled_by(weeks, week => luck(2, week))
 }
 
-// NOTES.md has an open question about this.
 test "a full-size tomato earns nothing if its cluster isn't ripe when the season ends" {
   var game = Season.new(1), picked = List<Sugar>()
   while not game.is_over() {
