@@ -41,15 +41,15 @@ These hold for every seed, whatever you choose.
 - **Growth.** Each shoot, unfolding leaf and tomato grows by just its share. A tomato starts from nothing, and never passes full size. A new cluster has all the flowers that the week's luck brought, from 4 to 7. Which parts a shoot puts out, and when and where, is only tested.
 - **Removal.** A part that's pinched or picked is removed, stays removed, makes and draws nothing, and never comes up for a decision. Nothing that a side shoot put out lives on once that shoot is pinched off.
 - **Stopping.** A topped main stem stays topped. It draws nothing and puts out nothing, and nor does a side shoot that has stopped.
-- **The harvest.** A cluster is picked after its seventh week. What goes to market is every tomato of those clusters, at the size that it grew to, and nothing else. You're paid the week's price for each full-size one and nothing for the rest, and the counts of sold and small ones agree. The prices are only tested.
+- **The harvest.** A cluster is picked after its seventh week. All of its tomatoes go to market, at the size that they grew to, and nothing else does. You're paid the week's price for each full-size one and nothing for the rest, and the counts of sold and small ones agree. The prices, and that ripening takes seven weeks, are only tested.
 - **Questions.** Until the season ends, every new part comes up for a decision, as does each leaf at eight weeks old and every four after, and nothing else does. Clusters come last. A week doesn't pass while a part is undecided, and does when none is.
-- **Choices.** Keeping, thinning or pinching changes only the part at the arrow, and what's on it if it's a side shoot that's pinched. It leaves the accounts and the takings alone, and keeping the rest prunes nothing. Thinning halves a leaf, limits a side shoot to the nodes that it has or else to one, or takes off a cluster's tip tomato if it has others. The main stem can be topped, but never thinned or removed.
-- **Looking.** Taking a step of a walk, or ending one, leaves the season just as it was. A walk's route has every living part but a topped stem, and nothing else. Its order, and where the arrow goes after a choice, are only tested.
+- **Choices.** Keeping, thinning or pinching changes only the part at the arrow, except that a pinched side shoot takes everything on it. No choice changes the accounts or the takings, and keeping the rest prunes nothing. Thinning halves a leaf, limits a side shoot to the nodes that it has or else to one, or takes off a cluster's tip tomato if it has others. The main stem can be topped, but never thinned or removed. That the arrow is at the right part is only tested.
+- **Looking.** Taking a step of a walk, or ending one, leaves the season just as it was. That a walk reaches every living part but a topped stem, in order, and nothing else, is only tested.
 - **Promises.** A cut changes the outlook's total for the rest of the season by exactly the figure that's worked out for its card. That the total is the right one, and that the card and the outlook print those figures, is only tested.
-- **No peeking.** Two games in the same week, with the same vine and the same sky this week and next, have the same total and the same figure for every cut. So neither draws on later weather, or on flowers that aren't on the vine yet.
+- **No peeking.** The outlook's total and each cut's figure depend only on the week, the vine as it is, and the weather this week and next. They never draw on later weather, or on flowers that aren't on the vine yet. For the outlook's seven rows, that's only tested.
 - **Shade.** A leaf is in shade if, and only if, another leaf is higher up, and those in its own lane count twice. Nothing level with it or below it changes its light. Each week it makes sugar in proportion to that light, its size, its vigor and that week's sun. How vigor fades, and how strong the sun is, are only tested.
 
-The proofs stop at the rules, and don't cover what the screen shows. They say what happens when a call returns, and not that the game can't crash: indexes, sums and ranges that the compiler can't prove are checked at run time.
+The proofs stop at the rules, and don't cover what the screen shows. Nor do they say that the game can't crash: indexes, sums and ranges that the compiler can't prove are checked as it runs.
 
 ## What's only tested
 Besides what's named above:
@@ -59,7 +59,7 @@ Besides what's named above:
 - That the total and the figures count from this week through week 26, against a slow model.
 - That the outlook comes true if the weather and the pruning are as it assumes, and that the screen shows its figures.
 - The picture, the layout, and putting the terminal back.
-- That the game is worth playing: neglect earns little, and going by the outlook beats the neighbor on average.
+- That the game is worth playing: neglect earns little, and you can beat the neighbor on average. The test's player prunes as the neighbor does, but thins each new cluster only until the outlook shows no small tomatoes. It doesn't go by the cuts' figures.
 
 ## The code
 The rules are in src/, and build up in this order: sugar, part, light, vine, market and season. neighbor and outlook play copies of the vine. walk puts the parts in order, and app moves the arrow along them. view has the layout and the keys, and uses words, chart and picture, which draws with sketch.
