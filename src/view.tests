@@ -868,3 +868,31 @@ test "the notice goes once the terminal is large enough" {
   player.session.resize(each((80, 24), (120, 50)))
   expect not player.press("").contains("80 by 24")
 }
+
+// ---- Quitting
+
+const quit_question = "Quit? This season would be lost."
+
+test "q on a walk asks first, and only y, n and Escape answer" {
+  var player = Player.new()
+  walking = player.press(wild(7) + "cc")
+  expect card_text(walking).contains("47%, 43%, 43%, 42%, 41%")
+
+  asking = player.press("q")
+  expect not player.session.has_quit() and asking.contains(quit_question)
+  expect asking.contains("y quit  n play on") and not asking.contains("…")
+  for key in ["p", "t", "k", right, "\r", " ", "?", "q"] { expect player.press(key) == asking }
+  expect player.press(escape) == walking
+  expect player.press("qn") == walking and not player.session.has_quit()
+
+  _ = player.press("qy")
+  expect player.session.has_quit()
+}
+
+test "q in the help asks first, and n brings back the help" {
+  var player = Player.new()
+  help = player.press(wild(19) + "?")
+  asking = player.press("q")
+  expect not player.session.has_quit() and asking.contains(quit_question)
+  expect player.press("n") == help
+}
