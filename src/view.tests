@@ -896,3 +896,59 @@ test "q in the help asks first, and n brings back the help" {
   expect not player.session.has_quit() and asking.contains(quit_question)
   expect player.press("n") == help
 }
+
+// Plays a season by random keys, with walks, the help and scrolling, and calls `check` on each
+// screen before the result.
+fn roam(seed: u32, size: (Int, Int), check: fn(Player, Str)) {
+  (down, page_down) = ("\x1b[B", "\x1b[6~")
+  keys = [right, left, "c", escape, "k", "t", "p", "?", down, page_down, "\r", wild(2)]
+  var player = Player.new(seed, size), rng = random.new(seed)
+  var screen = player.press("")
+  while not player.state.game.is_over() {
+    check(player, screen)
+    screen = player.press(keys[rng.below(keys.size)])
+  }
+}
+
+test "no one key loses a season, on any screen" {
+  roam(each(1, 2), each((20, 6), (80, 24)), (player, _) => {
+    for event in player.session.active_events() {
+      var trial = copy player
+      trial.session.send_event(event)
+      _ = trial.press("")
+      (was, now) = (player.state.game, trial.state.game)
+      expect not trial.session.has_quit() and now.seed == was.seed and now.week >= was.week
+    }
+  })
+}
+
+// Every character but y and n, the named keys but Escape, and then Alt-Y, Ctrl-Y, a pasted y, the
+// wheel and a click.
+fn non_answers() -> List<Text> {
+  characters = List.filled_by(96, at => "{Char(u8(32 + at))}").filter(key => key is not "y" | "n")
+  named = ["A", "B", "C", "D", "F", "H", "2~", "3~", "5~", "6~"].map(code => "\x1b[{code}")
+  others: List<Text> = [
+    "\r", "\t", "\x1by", "\x19", "\x1b[200~y\x1b[201~", "\x1b[<65;9;2M", "\x1b[<0;9;2M",
+  ]
+  characters + named + others
+}
+
+test "q asks on any screen, and nothing that's pressed then changes the season or that screen" {
+  seed = u32(each(1, 2))
+  keys = non_answers()
+  var rng = random.new(seed)
+  roam(seed, each((20, 6), (60, 14), (80, 24)), (player, screen) => {
+    var trial = copy player
+    asking = trial.press("q")
+    expect ["Quit?", "lost.", "y quit", "n play on"].all(word => asking.contains(word))
+    for _ in 0..6 {
+      expect trial.press(keys[rng.below(keys.size)]) == asking
+      expect trial.state.game == player.state.game
+    }
+
+    expect trial.press(["n", escape][rng.below(2)]) == screen and trial.state == player.state
+    expect not trial.session.has_quit()
+    _ = trial.press("qy")
+    expect trial.session.has_quit()
+  })
+}
