@@ -15,6 +15,7 @@ None.
 9. The change that a card promises for a cut is exactly what the outlook shows once I make it.
 10. A cut's figure never draws on weather or flowers that I haven't been shown.
 11. The figures are only advice. They never change how my vine grows, what it earns, or my neighbor's takings.
+12. Nothing that I press while it asks whether to quit changes my season.
 
 ## Other rules that a player would notice
 - The vine stores at most 200 sugar. The roots take any more that's spare, and it counts as used.
@@ -41,4 +42,4 @@ None.
 - Each week, clusters come up after the leaves and shoots. Nothing comes up once the last week has passed.
 - If two clusters will ripen together, "the next cluster" is the one that came up first.
 - A tomato fetches 40 cents in week 18, and 4 cents more for each week before or after.
-- Nothing is saved, so quitting ends the season.
+- Nothing is saved, so quitting ends the season. Ctrl-C, Ctrl-Z and signals never ask first, and work even while q is asking.

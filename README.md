@@ -20,7 +20,8 @@ It wants 80 by 24 or larger, and a font that has braille characters. On a smalle
 | Escape | Ends the walk |
 | Up, Down | Looks along the vine |
 | r, n | Replays the season or plants a new vine, once it's over |
-| ?, q | Explains the game, or quits |
+| ? | Explains the game |
+| q | Quits. Until the season is over it asks first, since the season would be lost: y quits, n or Escape goes back, and other keys do nothing |
 
 The outlook shows the next seven weeks' sugar, and how many tomatoes should sell in each. Tomatoes can catch up after a mild shortage, but even a slight one in their last week can leave them small. When the "sold" column turns red it's time to thin the new flowers, or to walk the vine and cut what it can't carry.
 
@@ -56,6 +57,7 @@ Besides what's named above:
 - That the cards, the heading, the news and the result agree with what the vine did or goes on to do, on every screen of at least three seasons that are played at random. A side shoot's card is tested against what it would bear with sugar to spare.
 - That the walking cards are true and whole at 80 by 24, for every part in eight sample weeks of one season, and that a leaf's shade costs what the others gain when it's pinched.
 - That each key makes the choice that it stands for.
+- That q asks before it ends a season, and that nothing you press while it asks changes the season or the screen that you left.
 - That the total and the figures count from this week through week 26, against a slow model.
 - That the outlook comes true if the weather and the pruning are as it assumes, and that the screen shows its figures.
 - The picture, the layout, and putting the terminal back.

@@ -17,6 +17,7 @@ pub data App {
   // The picture's bottom row, if the player has looked away from the arrow.
   scrolled_to: Int? = none,
   shows_help: Bool = false,
+  asks_to_quit: Bool = false,
 }
 
 pub fn App.new(seed: u32) -> App {

@@ -10,23 +10,26 @@ with Env = FakeEnv.new(),
   Stdout, Console = FakeStdout.new(),
   Terminal = FakeTerminal.new()
 
-test "q quits, and the terminal is put back" {
+test "q and then y quits, and the terminal is put back" {
   // If the q were lost, the program would rightly keep running.
   run_as_written()
   Stdin.after(1s, "k")
   Stdin.after(2s, "q")
+  Stdin.after(3s, "y")
   expect main() == 0 and Terminal.mode is :normal
-  expect Stdout.out.contains("A side shoot")
+  expect Stdout.out.contains("A side shoot") and Stdout.out.contains("Quit?")
 }
 
-test "Ctrl-C isn't a success" {
+test "Ctrl-C isn't a success, even while it asks whether to quit" {
   run_as_written()
-  Stdin.after(1s, "\x03")
+  keys = each("", "q", "\r ".repeat(19) + "?qnq")
+  Stdin.after(1s, "{keys}\x03")
   expect main() == 130
 }
 
-test "the terminal is put back after SIGTERM" {
+test "the terminal is put back after SIGTERM, even while it asks whether to quit" {
   run_as_written()  // If the signal were lost, the program would rightly keep running.
+  if each(false, true) { Stdin.after(500ms, "q") }
   Signals.after(1s, :term)
   _ = main()
   expect Terminal.mode is :normal and Signals.exit_signal == :term

@@ -44,10 +44,15 @@ fn whole_screen(edit state: App, is_cramped: Bool) {
   ui.label(words.news(state.game))
   ui.label(words.accounts(state.game.plant.ledger), style: Style { dim: true })
   if ui.is_pressed(:char('?'), help: "help") { state.shows_help = true }
-  if ui.is_pressed(:char('q'), help: "quit") { ui.quit() }
+  quit_key(edit state)
   ui.key_help()
   if state.shows_help {
     help_dialog(edit state, title_or_notice("How to play", is_cramped))
+  }
+
+  // The rest is still drawn beneath this, or the help would forget how far it was scrolled.
+  if state.asks_to_quit {
+    quit_dialog(edit state, title_or_notice("Before you go", is_cramped))
   }
 }
 
@@ -115,7 +120,25 @@ fn help_dialog(edit state: App, title: Str) {
       state.shows_help = false
     }
 
-    if ui.is_pressed(:char('q'), help: "quit") { ui.quit() }
+    quit_key(edit state)
+    ui.key_help()
+  })
+}
+
+fn quit_key(edit state: App) {
+  if ui.is_pressed(:char('q'), help: "quit") {
+    if state.game.is_over() { ui.quit() } else { state.asks_to_quit = true }
+  }
+}
+
+fn quit_dialog(edit state: App, title: Str) {
+  ui.dialog("quit", title, width: :fixed(36), () => {
+    ui.text("Quit? This season would be lost.")
+    if ui.is_pressed(:char('y'), help: "quit") { ui.quit() }
+    if ui.is_pressed(:char('n'), help: "back") or ui.is_pressed(:escape) {
+      state.asks_to_quit = false
+    }
+
     ui.key_help()
   })
 }

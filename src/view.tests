@@ -491,9 +491,9 @@ test "each key does what README.md says, and nothing more" (seed: u32) {
   }
 }
 
-test "q quits from a question, the help and the result" {
+test "q and y quit from a question or the help, and q alone once the season is over" {
   var state = App.new(1), session = ui.Session.new((80, 24))
-  session.send_keys(each("", "?", wild(26)) + "q")
+  session.send_keys(each("qy", "?qy", wild(26) + "q", wild(26) + "?q"))
   _ = render(edit session, edit state)
   expect session.has_quit()
 }
@@ -880,7 +880,7 @@ test "q on a walk asks first, and only y, n and Escape answer" {
 
   asking = player.press("q")
   expect not player.session.has_quit() and asking.contains(quit_question)
-  expect asking.contains("y quit  n play on") and not asking.contains("…")
+  expect asking.contains("y quit  n back") and not asking.contains("…")
   for key in ["p", "t", "k", right, "\r", " ", "?", "q"] { expect player.press(key) == asking }
   expect player.press(escape) == walking
   expect player.press("qn") == walking and not player.session.has_quit()
@@ -940,7 +940,7 @@ test "q asks on any screen, and nothing that's pressed then changes the season o
   roam(seed, each((20, 6), (60, 14), (80, 24)), (player, screen) => {
     var trial = copy player
     asking = trial.press("q")
-    expect ["Quit?", "lost.", "y quit", "n play on"].all(word => asking.contains(word))
+    expect ["Quit?", "lost.", "y quit", "n back"].all(word => asking.contains(word))
     for _ in 0..6 {
       expect trial.press(keys[rng.below(keys.size)]) == asking
       expect trial.state.game == player.state.game

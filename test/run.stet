@@ -33,6 +33,10 @@ fn main() {
   wait_for(terminal, edit screen, "A side shoot")
   terminal.add("\x1b[D".bytes)
   wait_for(terminal, edit screen, "Walking: the tip")
+  terminal.add("q".bytes)
+  wait_for(terminal, edit screen, "This season would be lost")
+  terminal.add("n".bytes)
+  wait_for(terminal, edit screen, "escape stop walking")
   terminal.add("\x1b".bytes)
   wait_for(terminal, edit screen, "A side shoot")
   terminal.add("\r ".repeat(26).bytes)
