@@ -795,9 +795,9 @@ test "random walks and cuts play a whole season on any size of terminal" {
 
 // ---- A cut's figure counts to the end of the season
 
-// The screen in this week of seed 3, with everything kept so far, after these keys.
-fn in_week(week: Size, keys: Str = "") -> Text {
-  var player = Player.new()
+// The screen in this week, with everything kept so far, after these keys.
+fn in_week(week: Size, keys: Str = "", seed: u32 = 3) -> Text {
+  var player = Player.new(seed)
   player.press(wild(week - 1) + keys)
 }
 
@@ -951,4 +951,36 @@ test "q asks on any screen, and nothing that's pressed then changes the season o
     _ = trial.press("qy")
     expect trial.session.has_quit()
   })
+}
+
+// ---- Late in the season
+
+const too_late = "It's too late to ripen a cluster."
+
+test "a late side shoot warns on a walk, until it's thinned to stop short of its cluster" {
+  said = card_text(in_week(19, left.repeat(3)))
+  expect said.contains("It's waiting.") and said.contains(too_late)
+
+  thinned = in_week(19, left.repeat(3) + "t")
+  expect thinned.contains("Walking: a side shoot") and not thinned.contains(too_late)
+}
+
+test "a side shoot's warning goes by how far it has grown" {
+  nearly_there = card_text(in_week(19, left.repeat(11)))
+  expect nearly_there.contains("2 leaves and 0 tomatoes") and not nearly_there.contains(too_late)
+
+  bare = card_text(in_week(20, left.repeat(6)))
+  expect bare.contains("Not waiting. It carries 0 leaves") and bare.contains(too_late)
+
+  bearing = card_text(in_week(20, left.repeat(14)))
+  expect bearing.contains("and 6 tomatoes") and not bearing.contains(too_late)
+}
+
+test "a side shoot that goes short comes to warn, and its cuts still fit" {
+  in_time = card_text(in_week(18, left.repeat(5), seed: 5))
+  expect in_time.contains("It carries 1 leaf") and not in_time.contains(too_late)
+
+  screen = in_week(19, left.repeat(7), seed: 5)
+  expect screen.contains(too_late) and not screen.contains("…")
+  expect promise(screen, :thin) is not none and promise(screen, :pinch) is not none
 }
