@@ -247,17 +247,17 @@ test "a side shoot in the last weeks doesn't promise a cluster" {
   expect last_card.contains("It's too late for it to ripen a cluster. k keep it for its leaves t")
 }
 
-// What the shoot at `at` has put out by the season's end, if all is kept and sugar never runs
-// short.
-fn borne_at_best(game: Season, at: Size) -> List<Part> {
+// What the side shoot at `at` puts out from this week through `last_week`, if all is kept and sugar
+// never runs short.
+fn borne_at_best(game: Season, at: Size, last_week: Size = season.weeks) -> List<Part> {
   var plant = copy game.plant
-  for _ in game.week..=season.weeks {
+  for _ in game.week..=last_week {
     plant.keep_the_rest()
     _ = plant.pass_week(sun: 100_000, flowers: 4)
   }
 
   base = plant.parts[at].place
-  plant.parts.filter(
+  plant.parts[game.plant.parts.size..].filter(
     one => one.place.lane == base.lane and 1 <= one.place.height - base.height <= 4
   )
 }
@@ -983,4 +983,28 @@ test "a side shoot that goes short comes to warn, and its cuts still fit" {
   screen = in_week(19, left.repeat(7), seed: 5)
   expect screen.contains(too_late) and not screen.contains("…")
   expect promise(screen, :thin) is not none and promise(screen, :pinch) is not none
+}
+
+test "any side shoot's walking card warns just when it's growing a cluster that can't be picked" {
+  seed = u32(each(1..=6))
+  var player = Player.new(seed), rng = random.new(seed), warnings = 0
+  while not player.state.game.is_over() {
+    game = copy player.state.game
+    for at, subject in game.plant.parts {
+      if subject.organ is not :shoot(_) or at == part.main_stem { continue }
+
+      player.state.walked_to = at
+      screen = player.press("")
+      will_flower = borne_at_best(game, at, game.week + 3).any(one => one.organ is :cluster(_))
+      is_picked = borne_at_best(game, at).any(one => one.organ is :removed)
+      expect screen.contains(too_late) == (will_flower and not is_picked)
+      expect promise(screen, :pinch) is not none and not screen.contains("…")
+      if screen.contains(too_late) { warnings += 1 }
+      if rng.below(8) == 0 { _ = player.press("t") }
+    }
+
+    _ = player.press(wild(1))
+  }
+
+  expect warnings > 0
 }
