@@ -31,7 +31,7 @@ The outlook's title says how many should sell from this week through week 26. Ea
 You can cut any part in any week. Right starts a walk at the lowest part, and Left at the tip. It goes from the ground up, and from left to right. The picture follows the arrow, and the outlook's "this" is that part. The yellow card says what the part needs this week and whether it's waiting for a decision, and:
 - for a cluster, each tomato's size, and when it's picked and at what price
 - for a leaf, its age, its light, what it makes, and its shade's cost, which is how much more the other leaves would make this week without it
-- for a side shoot, the leaves and tomatoes that would go with it if you pinched it.
+- for a side shoot, the leaves and tomatoes that would go with it if you pinched it, and a warning if it's still growing toward a cluster that couldn't be picked by week 26, even with sugar to spare.
 
 After t the arrow stays, and after k or p it moves on. If the part was waiting, that's your answer, though a thinned cluster waits until you keep it. Cuts are final, and tomatoes that are cut off earn nothing. Pinching the tip tops the vine, which the picture marks with ╳: the main stem never bears anything new again, and the rest lives on. Enter and Space work as usual, and end the walk when they do.
 

@@ -2,7 +2,7 @@
 import ./light
 import ./market
 import ./neighbor
-import ./part { Cluster, Part }
+import ./part { Cluster, Part, Shoot }
 import ./season { Season }
 import ./sugar { Ledger, Sugar }
 import ./vine
@@ -38,7 +38,7 @@ pub fn question(game: Season, at: Size) -> Question {
       thin: "it to half its size",
       pinch: "it off",
     }
-    :shoot(_) => shoot_question(game.week)
+    :shoot(shoot) => shoot_question(shoot, game.week)
     :cluster(cluster) => cluster_question(cluster, game.week, subject.ripe_week(game.week))
     :removed => panic("a removed part never comes up for a decision")
   }
@@ -71,10 +71,19 @@ fn leaf_facts(game: Season, at: Size) -> Text {
     + "This week it makes {made} sugar and needs {leaf.need()}. Its shade costs {shade_cost}."
 }
 
-fn shoot_question(week: Size) -> Question {
+// Whether this side shoot is still growing toward a cluster that couldn't be picked this season.
+fn is_too_late(shoot: Shoot, week: Size) -> Bool {
+  nodes_to_go = vine.side_cluster_node - shoot.nodes()
+  stops_short = shoot.max_nodes is some(limit) and limit < vine.side_cluster_node
+  if nodes_to_go <= 0 or stops_short { return false }
+
   // At best, a shoot adds a node a week.
-  flowering_week = week + vine.side_cluster_node
-  can_ripen = flowering_week + part.ripening_weeks - 1 <= season.weeks
+  flowering_week = week + nodes_to_go
+  flowering_week + part.ripening_weeks - 1 > season.weeks
+}
+
+fn shoot_question(shoot: Shoot, week: Size) -> Question {
+  can_ripen = not is_too_late(shoot, week)
   prospect = if can_ripen {
     "Its leaves reach the light beside the main stem."
   } else {
@@ -136,7 +145,8 @@ pub fn visit(game: Season, at: Size) -> Question {
     }
     :shoot(shoot) => Question {
       title: "Walking: a side shoot",
-      facts: shoot_visit(game.plant.parts.filter(each => each.parent == at)),
+      facts: shoot_visit(game.plant.parts.filter(each => each.parent == at))
+        + if is_too_late(shoot, game.week) { "\nIt's too late to ripen a cluster." } else { "" },
       keep,
       thin: "to stop at {shoot.thinned_nodes().with_noun("node", "nodes")}",
       pinch: "it off",
