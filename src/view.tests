@@ -1008,3 +1008,21 @@ test "any side shoot's walking card warns just when it's growing a cluster that 
 
   expect warnings > 0
 }
+
+test "a late cluster's total is what it would draw in the weeks that are left" {
+  (week, keys, total) = each(
+    (25, "k".repeat(10), "keep 4, for 38 sugar in all"),
+    (25, "k".repeat(10) + "t", "keep 3, for 29 sugar in all"),
+    (24, "k".repeat(7), "keep 4, for 87 sugar in all"),
+    (21, "k".repeat(9), "keep 7, for 677 sugar in all"),
+    (21, "k".repeat(9) + "t", "keep 6, for 585 sugar in all"),
+    (20, "k".repeat(5), "keep 6, for 600 sugar in all"),
+  )
+
+  said = card_text(in_week(week, keys))
+  expect said.contains(total) and said.contains("can't ripen") == (week > 20)
+}
+
+test "a cluster in the last week counts just that week" {
+  expect in_week(26, "k".repeat(12), seed: 5).contains("keep 5, for 16 sugar in all")
+}
