@@ -282,7 +282,18 @@ test "a side shoot's card offers a cluster only if there's time to pick it" {
   expect weeks_seen.has(17) and weeks_seen.has(18)
 }
 
-test "a cluster's card gives the week that it will be picked, and the price then" {
+// What the part at `at` draws in each week that's left, if all is kept and sugar never runs short.
+fn meals_at_best(game: Season, at: Size) -> List<Int> {
+  var plant = copy game.plant, meals = List<Int>()
+  for _ in game.week..=season.weeks {
+    plant.keep_the_rest()
+    meals.push(plant.pass_week(sun: 100_000, flowers: 4).meal.shares[at])
+  }
+
+  meals
+}
+
+test "a cluster's card gives what it would draw, the week that it will be picked, and the price" {
   play_at_random(each(1, 2, 3), (game, screen) => {
     if game.plant.question() is some(at) and game.plant.parts[at].organ is :cluster(cluster) {
       (said, flowers) = (card_text(screen), cluster.tomatoes.size)
@@ -290,12 +301,13 @@ test "a cluster's card gives the week that it will be picked, and the price then
         price = words.dollars(market.price(week))
         expect said.contains("draws hardest in week {game.week + 4},")
         expect said.contains("ripens in week {week}, when a full-size tomato fetches {price}.")
+        expect said.contains("for {flowers * 100} sugar in all")
       } else {
         expect said.contains("can't ripen before the season ends")
       }
 
       expect screen.contains("A cluster of {flowers} flower")
-      expect said.contains("k keep {flowers}, for {flowers * 100} sugar in all")
+      expect said.contains("k keep {flowers}, for {meals_at_best(game, at).sum()} sugar in all")
       expect said.contains("t thin to {flowers - 1} ") == (flowers > 1)
     }
   })
