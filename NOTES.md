@@ -16,6 +16,7 @@ None.
 10. A cut's figure never draws on weather or flowers that I haven't been shown.
 11. The figures are only advice. They never change how my vine grows, what it earns, or my neighbor's takings.
 12. Nothing that I press while it asks whether to quit changes my season.
+13. No card counts sugar for a week after the season's end.
 
 ## Other rules that a player would notice
 - The vine stores at most 200 sugar. The roots take any more that's spare, and it counts as used.
@@ -27,6 +28,7 @@ None.
 - A leaf shades those below it twice as much if they're in its own lane: left, middle or right.
 - A tomato is full size at 100 sugar. A cluster is picked after seven weeks, whatever its size, so a tomato at 99 earns nothing. Nor does a full-size one whose cluster isn't ripe when the season ends.
 - A cluster's tomatoes share its sugar by their needs too. Those at the tip ask for a little less, so they're the first to end up small.
+- The total on a cluster's question is what its flowers would draw from this week through week 26, with sugar to spare. If it can ripen, that's 100 each.
 - Any living part can be cut in any week, and no cut can be undone. A cut never makes a part wait for a decision.
 - Thinning answers a waiting leaf's or shoot's question. A waiting cluster goes on waiting until it's kept or pinched.
 - Tomatoes that are cut off count as neither sold nor too small, and their sugar stays used.

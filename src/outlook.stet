@@ -86,7 +86,7 @@ fn expected_skies(game: Season) -> List<Sky> {
     sky == if offset <= 1 { game.sky(game.week + offset) } else { :fair }
   }
 
-  List.filled_by(season.weeks + 1 - game.week, offset => {
+  List.filled_by(season.weeks_left(game.week), offset => {
     if offset < known_weeks { game.sky(game.week + offset) } else { :fair }
   })
 }

@@ -128,6 +128,13 @@ fn Cluster.swell(edit self, age: Size, meal: Sugar) {
   for position, share in shares { @tomatoes[position] += share }
 }
 
+// What a new cluster draws in its first `weeks`, with sugar to spare.
+pub fn cluster_cost(flowers: Size, weeks: Size) -> Sugar {
+  var cluster = Cluster.new(flowers)
+  for age in 0..weeks { cluster.swell(age, cluster.needs(age).sum()) }
+  cluster.tomatoes.sum()
+}
+
 // ---- Any part
 
 pub fn Part.is_main_stem(self) -> Bool { @organ is :shoot(_) and @place.lane is :middle }

@@ -37,6 +37,9 @@ pub fn sun(week: Size, sky: Sky) -> Size {
   daylight * sky.sun_percent / 100
 }
 
+// This counts `week` itself.
+pub fn weeks_left(week: Size) -> Size { weeks + 1 - week }
+
 pub data News { report: Report, sale: Sale }
 
 // `week` is the one that's about to pass, counting from 1.

@@ -115,7 +115,7 @@ fn cluster_question(cluster: Cluster, week: Size, ripe_week: Size) -> Question {
   Question {
     title: "A cluster of {flowers.with_noun("flower", "flowers")}",
     facts,
-    keep: "{flowers}, for {flowers * part.full_tomato} sugar in all",
+    keep: "{flowers}, for {part.cluster_cost(flowers, season.weeks_left(week))} sugar in all",
     thin: "to {flowers - 1}",
     pinch: "it all off",
   }
