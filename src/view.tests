@@ -1038,3 +1038,16 @@ test "a late cluster's total is what it would draw in the weeks that are left" {
 test "a cluster in the last week counts just that week" {
   expect in_week(26, "k".repeat(12), seed: 5).contains("keep 5, for 16 sugar in all")
 }
+
+test "a late side shoot counts only the weeks that the season has" {
+  (seed, week, keeps, span) =
+    each((3, 23, 7, "4 weeks"), (1, 24, 5, "3 weeks"), (0, 25, 8, "2 weeks"), (5, 26, 11, "1 week"))
+  expect card_text(in_week(week, "k".repeat(keeps), u32(seed)))
+    .starts_with("It needs 40 sugar a week for {span}. It's too late for it to ripen a cluster.")
+}
+
+test "a side shoot in the last week has every choice, and none promises a leaf" {
+  said = card_text(in_week(26, "k".repeat(11), seed: 5))
+  expect ["k keep", "t thin", "p pinch"].all(choice => said.contains(choice))
+  expect not said.contains("leaf") and not said.contains("leaves")
+}
