@@ -1051,3 +1051,24 @@ test "a side shoot in the last week has every choice, and none promises a leaf" 
   expect ["k keep", "t thin", "p pinch"].all(choice => said.contains(choice))
   expect not said.contains("leaf") and not said.contains("leaves")
 }
+
+test "any side shoot's question counts the weeks it would draw, and offers only leaves in time" {
+  var weeks_seen = Set<Int>()
+  for seed in 0..10 {
+    play_at_random(u32(seed), (game, screen) => {
+      if game.plant.question() is some(at) and game.plant.parts[at].organ is :shoot(_) {
+        (said, meals) = (card_text(screen), meals_at_best(game, at).filter(meal => meal > 0))
+        span = meals.size.with_noun("week", "weeks")
+        expect meals.all(meal => said.starts_with("It needs {meal} sugar a week for {span}."))
+
+        // A leaf first makes sugar in the week after it's put out.
+        is_in_time = borne_at_best(game, at, season.weeks - 1).any(one => one.organ is :leaf(_))
+        expect said.contains("leaves") == is_in_time and said.contains("leaf") == is_in_time
+        expect not screen.contains("…")
+        weeks_seen.add(game.week)
+      }
+    })
+  }
+
+  expect [23, 24, 25, 26].all(week => weeks_seen.has(week))
+}
