@@ -24,6 +24,7 @@ None.
 - A grown leaf's upkeep is a need like any other, and takes its share of a shortage. Going without it does the leaf no harm.
 - Until it's topped, the main stem adds a node a week, or fewer in a shortage. Each node has a leaf, and either a side shoot (every third) or a cluster of 4 to 7 flowers.
 - A side shoot stops after three leaves and a cluster, and doesn't branch. From week 18, a new one's question warns that the cluster can't ripen. On a walk, the warning goes by how far it has grown, whether or not it's waiting. There's none once its cluster is out, or if it's thinned to stop short of that.
+- A side shoot's question counts 4 weeks of sugar, or as many as the season has left. In week 26 it has the same choices, but none promises a leaf.
 - A leaf unfolds for two weeks, and stays small if it goes short then. It fades after five weeks, and comes up again at eight weeks old and every four after that.
 - A leaf shades those below it twice as much if they're in its own lane: left, middle or right.
 - A tomato is full size at 100 sugar. A cluster is picked after seven weeks, whatever its size, so a tomato at 99 earns nothing. Nor does a full-size one whose cluster isn't ripe when the season ends.

@@ -54,7 +54,7 @@ The proofs stop at the rules, and don't cover what the screen shows. Nor do they
 
 ## What's only tested
 Besides what's named above:
-- That the cards, the heading, the news and the result agree with what the vine did or goes on to do, on every screen of at least three seasons that are played at random. A side shoot's card is tested against what it would bear with sugar to spare.
+- That the cards, the heading, the news and the result agree with what the vine did or goes on to do, on every screen of at least three seasons that are played at random. What a side shoot or a cluster would cost, and a side shoot's warning, are tested against what it would draw and bear through week 26 with sugar to spare.
 - That the walking cards are true and whole at 80 by 24, for every part in eight sample weeks of one season, and that a leaf's shade costs what the others gain when it's pinched.
 - That each key makes the choice that it stands for.
 - That q asks before it ends a season, and that nothing you press while it asks changes the season or the screen that you left.

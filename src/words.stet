@@ -83,6 +83,8 @@ fn is_too_late(shoot: Shoot, week: Size) -> Bool {
 }
 
 fn shoot_question(shoot: Shoot, week: Size) -> Question {
+  span = min(vine.side_shoot_nodes, season.weeks_left(week)).with_noun("week", "weeks")
+  can_leaf = week < season.weeks  // Its first leaf would make no sugar until next week.
   can_ripen = not is_too_late(shoot, week)
   prospect = if can_ripen {
     "Its leaves reach the light beside the main stem."
@@ -92,13 +94,15 @@ fn shoot_question(shoot: Shoot, week: Size) -> Question {
 
   Question {
     title: "A side shoot",
-    facts: "It needs {part.node_cost} sugar a week for {vine.side_shoot_nodes} weeks. {prospect}",
+    facts: "It needs {part.node_cost} sugar a week for {span}. {prospect}",
     keep: if can_ripen {
       "for {vine.side_shoot_nodes - 1} leaves and a cluster"
-    } else {
+    } else if can_leaf {
       "it for its leaves"
+    } else {
+      "it anyway"
     },
-    thin: "to 1 leaf in 1 week",
+    thin: if can_leaf { "to 1 leaf in 1 week" } else { "to stop at 1 node" },
     pinch: "it off",
   }
 }
