@@ -115,3 +115,13 @@ test "what's left to sell comes true, if the later weeks are fair" {
 
   expect game.takings.sold == promised
 }
+
+test "a cut with a plus can earn less, on the figure's own assumptions" {
+  game = wild_until(9, 12)
+  var topped = copy game
+  topped.tend(part.main_stem, :pinch)
+  cents = [game, topped].map(
+    one => grow_on(one.plant, one.week, expected_skies(one)).sum(ahead => ahead.sale.cents)
+  )
+  expect change_in_sold(game, part.main_stem, :pinch) == 2 and cents[1] - cents[0] == -188
+}

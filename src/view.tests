@@ -845,10 +845,15 @@ test "nothing after the last week counts" {
   expect said.ends_with("t thin to 5 +0 sold p pinch it all off +0 sold")
 }
 
+// The words inside the help, as one line.
+fn help_text(screen: Str) -> Text {
+  inside = screen.lines().filter_map(line => line.split_text("│").get(1))
+  inside.join(" ").words().list().join(" ")
+}
+
 test "the help says what a figure counts, and all of it fits" {
   screen = in_week(1, "?")
-  inside = screen.lines().filter_map(line => line.split_text("│").get(1))
-  said = inside.join(" ").words().list().join(" ")
+  said = help_text(screen)
   expect said.starts_with(words.how_to_play.join(" ") + " escape back")
   expect said.contains(
     "change in tomatoes sold, and counts from this week to the end of the season."
@@ -1071,4 +1076,14 @@ test "any side shoot's question counts the weeks it would draw, and offers only 
   }
 
   expect [23, 24, 25, 26].all(week => weeks_seen.has(week))
+}
+
+// ---- A figure isn't money
+
+const not_money =
+  "counts tomatoes, not money: a plus can earn less, as the price changes from week to week."
+
+test "topping in week 12 shows a plus, and the help says that a plus can earn less" {
+  expect card_text(in_week(12, left, seed: 9)).ends_with("p pinch it to top the vine +2 sold")
+  expect help_text(in_week(12, left + "?", seed: 9)).contains(not_money)
 }
