@@ -1087,3 +1087,14 @@ test "topping in week 12 shows a plus, and the help says that a plus can earn le
   expect card_text(in_week(12, left, seed: 9)).ends_with("p pinch it to top the vine +2 sold")
   expect help_text(in_week(12, left + "?", seed: 9)).contains(not_money)
 }
+
+test "wherever a figure shows, ? brings up the whole help, which says that it isn't money" {
+  roam(each(1, 2), (80, 24), (player, screen) => {
+    if player.state.shows_help or promise(screen, :pinch) is none { return }
+
+    var trial = copy player
+    said = help_text(trial.press("?"))
+    expect said.starts_with(words.how_to_play.join(" ") + " escape back")
+    expect said.contains(not_money)
+  })
+}
