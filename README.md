@@ -27,6 +27,8 @@ The outlook shows the next seven weeks' sugar, and how many tomatoes should sell
 
 The outlook's title says how many should sell from this week through week 26. Each cut on a card has a figure, such as "+5 sold", which is how many more or fewer of those would sell with the cut than without it. So it counts to the end of the season, and not just the seven weeks in the rows. Like the outlook, it assumes that you keep what's on the vine now and then prune as your neighbor does, with three flowers to each new cluster, and that the weather is fair after next week.
 
+A figure counts tomatoes and not money, and the season is won on money. A cut with a plus can earn less, because the price changes from week to week.
+
 ## Walking
 You can cut any part in any week. Right starts a walk at the lowest part, and Left at the tip. It goes from the ground up, and from left to right. The picture follows the arrow, and the outlook's "this" is that part. The yellow card says what the part needs this week and whether it's waiting for a decision, and:
 - for a cluster, each tomato's size, and when it's picked and at what price

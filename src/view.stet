@@ -114,7 +114,7 @@ fn vine_window(edit state: App, rows: Size) {
 }
 
 fn help_dialog(edit state: App, title: Str) {
-  ui.dialog("help", title, width: :fixed(76), gap: 1, () => {
+  ui.dialog("help", title, width: :fixed(80), gap: 1, () => {
     for paragraph in words.how_to_play { ui.text(paragraph) }
     if ui.is_pressed(:escape, help: "back") or ui.is_pressed(:char('?')) {
       state.shows_help = false

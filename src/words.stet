@@ -11,13 +11,14 @@ pub const how_to_play: List<Text> = [
   "Grow as many full-size tomatoes as you can in {season.weeks} weeks, and earn more than your "
     + "neighbor. The market pays nothing for a small one.",
   "Leaves make sugar, but shade those below. An old, shaded leaf can cost more than it makes. "
-    + "Every part draws on the same sugar. When there's too little, all go short in proportion: "
+    + "Every part draws on the same sugar. In a shortage, all go short in proportion: "
     + "shoots slow down, and leaves and tomatoes stay small. A tomato needs {part.full_tomato} sugar "
-    + "in {part.ripening_weeks} weeks, and draws hardest {part.hungriest_age} weeks after it flowers.",
+    + "in {part.ripening_weeks} weeks, and draws hardest at {part.hungriest_age} weeks old.",
   "Right and Left walk the vine, c goes to the next cluster, and Escape ends the walk. In any "
     + "week, t thins the part at the arrow, p pinches it off, and k keeps it. Cuts are final. A "
     + "cut's figure is the change in tomatoes sold, and counts from this week to the end of the "
-    + "season.",
+    + "season. It counts tomatoes, not money: a plus can earn less, as the price changes from week "
+    + "to week.",
   "The outlook shows each week's sugar, and how many tomatoes should sell. It and the figures "
     + "assume that you keep what's on the vine now, then prune as your neighbor does, with "
     + "{neighbor.flowers_per_cluster} flowers to a cluster, and that the weather is fair after next week.",
