@@ -38,11 +38,14 @@ None.
 - A walk goes from the ground up, then left, middle, right, with a leaf before its cluster. A side shoot counts on its own side at the height where it joins. The tip is last, and once it's pinched it's no longer on the walk.
 - On a walk, c goes to the first cluster beyond the arrow, whatever part that's at.
 - Enter with nothing waiting, and Space with something waiting, do nothing, and so don't end a walk.
+- A key always acts on the card that's showing, also just after topping has ended a walk.
 - A side shoot's card counts flowers as tomatoes.
 - A cut's figure is how many more or fewer tomatoes would sell from this week through week 26, on the outlook's assumptions. A cut that makes no difference shows "+0 sold".
+- Each figure weighs one cut alone, and following the figures needn't beat the neighbor.
 - The outlook's title has that total for the vine as it is, since its seven rows no longer add up to it and rule 9 needs it shown. Tomatoes that have already sold aren't in it.
 - Below 80 by 24, the screen says that the game wants that size, and play goes on. The picture doesn't pan sideways.
 - Each week, clusters come up after the leaves and shoots. Nothing comes up once the last week has passed.
 - If two clusters will ripen together, "the next cluster" is the one that came up first.
 - A tomato fetches 40 cents in week 18, and 4 cents more for each week before or after.
 - Nothing is saved, so quitting ends the season. Ctrl-C, Ctrl-Z and signals never ask first, and work even while q is asking.
+- On a terminal too small to hold the question about quitting, such as 14 by 4, it scrolls as the help does, by Page Up and Page Down.
