@@ -1,159 +1,127 @@
-// A Session runs the view with no terminal.
 import random
 import ./light
 import ./neighbor
 import ./part { Part }
 import ./vine { Report }
 import ./walk
-
-fn render(edit session: ui.Session, edit state: App) -> Text {
-  session.render((edit provider) => with ui.View = edit provider { show(edit state) }).text()
-}
-
-// Returns the text on the screen after these keys are typed.
-fn screen_after(keys: Str) -> Text {
-  var state = App.new(1), session = ui.Session.new((80, 24))
-  session.send_keys(keys)
-  render(edit session, edit state)
-}
-
-// Keeps everything for this many weeks.
-fn wild(weeks: Size) -> Text { "\r ".repeat(weeks) }
+import ./view_tests/player { Player, down, escape, left, play_at_random, right, roam, up, wild }
 
 test "each kind of part comes up in turn" {
-  expect screen_after("").contains("A new leaf")
-  expect screen_after("k").contains("A side shoot")
-  expect screen_after("kp").contains("Nothing more to decide")
-  expect screen_after("kp k").contains("A cluster of")
-  expect screen_after(wild(5)).contains("An aging leaf")
+  expect Player(seed: 1).screen().contains("A new leaf")
+  expect Player(seed: 1).press("k").contains("A side shoot")
+  expect Player(seed: 1).press("kp").contains("Nothing more to decide")
+  expect Player(seed: 1).press("kp k").contains("A cluster of")
+  expect Player(seed: 1, week: 6).screen().contains("An aging leaf")
 }
 
 test "space does nothing while a decision is waiting" {
-  expect screen_after("k ").contains("Week 1 of 26")
-  expect screen_after("kk ").contains("Week 2 of 26")
+  expect Player(seed: 1).press("k ").contains("Week 1 of 26")
+  expect Player(seed: 1).press("kk ").contains("Week 2 of 26")
 }
 
 test "a cluster's last flower can't be thinned" {
-  screen = screen_after("kp k" + "t".repeat(9))
+  screen = Player(seed: 1).press("kp k" + "t".repeat(9))
   expect screen.contains("A cluster of 1 flower ") and not screen.contains("t thin")
 }
 
-test "a cluster says when it ripens" { expect screen_after("kp k").contains("ripens in week 8") }
+test "a cluster says when it ripens" {
+  expect Player(seed: 1).press("kp k").contains("ripens in week 8")
+}
 
 test "n plants a new vine only once the season is over" {
-  expect screen_after(wild(3) + "n").contains("Week 4 of 26")
-  expect screen_after(wild(26)).contains("The season is over")
-  expect screen_after(wild(26) + "n").contains("Week 1 of 26")
+  expect Player(seed: 1, week: 4).press("n").contains("Week 4 of 26")
+  expect Player(seed: 1, week: 27).screen().contains("The season is over")
+  expect Player(seed: 1, week: 27).press("n").contains("Week 1 of 26")
 }
 
 test "the result compares the crop with others grown in the same weather" {
-  screen = screen_after(wild(26))
+  screen = Player(seed: 1, week: 27).screen()
   expect screen.contains("You earned $0.00") and screen.contains("An untended vine earned $0.00")
   expect screen.contains("Your neighbor earned $31.68") and screen.contains("always next year")
 }
 
 test "r replays the same season, and n doesn't" {
-  expect screen_after(wild(26) + "r" + wild(26)) == screen_after(wild(26))
-  expect screen_after(wild(26) + "n" + wild(26)).contains("The seed was 2.")
+  expect Player(seed: 1, week: 27).press("r" + wild(26)) == Player(seed: 1, week: 27).screen()
+  expect Player(seed: 1, week: 27).press("n" + wild(26)).contains("The seed was 2.")
 }
 
 test "a vine that's pinched bare still sees the season out" {
-  expect screen_after("pppppp ".repeat(26)).contains("You earned $0.00")
+  expect Player(seed: 1).press("pppppp ".repeat(26)).contains("You earned $0.00")
 }
 
 test "nothing is cut off at 80 by 24, all season long" {
-  var state = App.new(1), session = ui.Session.new((80, 24))
+  var player = Player(seed: 1)
   week_keys = each("kkkkkkkk\r ", "tttttttt\r ", "ktkpkttk\r ")
-  for key in week_keys.repeat(season.weeks).chars {
-    session.send_keys("{key}")
-    expect not render(edit session, edit state).contains("…")
-  }
+  for key in week_keys.repeat(season.weeks).chars { expect not player.press("{key}").contains("…") }
 }
 
 test "the help fits, and no key reaches the vine while it's open" {
-  expect screen_after("?").contains("How to play") and screen_after("?").contains("next week.")
-  expect screen_after("?p\r ?") == screen_after("")
+  expect Player(seed: 1).press("?").contains("How to play")
+    and Player(seed: 1).press("?").contains("next week.")
+  expect Player(seed: 1).press("?p\r ?") == Player(seed: 1).screen()
 }
 
 test "the help and the key line explain walking" {
-  expect screen_after("?").contains("Right and Left walk the vine")
-  expect screen_after("?").contains("│ escape back")
-  expect screen_after("").lines()[23].starts_with("right walk")
-  expect screen_after(right).lines()[23].contains("c cluster  escape stop walking")
+  expect Player(seed: 1).press("?").contains("Right and Left walk the vine")
+  expect Player(seed: 1).press("?").contains("│ escape back")
+  expect Player(seed: 1).screen().lines()[23].starts_with("right walk")
+  expect Player(seed: 1).press(right).lines()[23].contains("c cluster  escape stop walking")
 }
 
 test "the arrows look along the vine, until the next decision" {
-  (up, down, pot) = ("\x1b[A", "\x1b[B", "▜█████▛")
-  expect not screen_after(wild(20)).contains(pot)
-  expect screen_after(wild(20) + down.repeat(30)).contains(pot)
-  expect not screen_after(wild(20) + down.repeat(30) + up).contains(pot)
-  expect screen_after(wild(20) + down.repeat(30) + wild(1)) == screen_after(wild(21))
+  pot = "▜█████▛"
+  expect not Player(seed: 1, week: 21).screen().contains(pot)
+  expect Player(seed: 1, week: 21).press(down.repeat(30)).contains(pot)
+  expect not Player(seed: 1, week: 21).press(down.repeat(30) + up).contains(pot)
+  expect Player(seed: 1, week: 21).press(down.repeat(30) + wild(1))
+    == Player(seed: 1, week: 22).screen()
 }
 
 test "a short terminal leaves out the outlook, and keeps the choices" {
-  var state = App.new(1), session = ui.Session.new((60, 14))
-  screen = render(edit session, edit state)
+  screen = Player(seed: 1, size: (60, 14)).screen()
   expect screen.contains("p pinch it off") and not screen.contains("Outlook")
 }
 
 test "random keys play a whole season on any size of terminal" {
-  var session = ui.Session.new(each((1, 1), (20, 6), (80, 24), (200, 70)))
   seed = u32(each(0..3))
-  var state = App.new(seed), rng = random.new(seed)
-  keys = ["k", "k", "t", "t", "p", " ", " ", "\r", "?", "\x1b[A", "\x1b[B"]
+  size = each((1, 1), (20, 6), (80, 24), (200, 70))
+  var player = Player(seed, size: size), rng = random.new(seed)
+  keys = ["k", "k", "t", "t", "p", " ", " ", "\r", "?", up, down]
   for _ in 0..1500 {
-    if state.game.is_over() { break }
-    session.send_keys(keys[rng.below(keys.size)])
-    _ = render(edit session, edit state)
+    if player.state.game.is_over() { break }
+    _ = player.press(keys[rng.below(keys.size)])
   }
 
-  expect state.game.is_over()
+  expect player.state.game.is_over()
 }
 
 test "the screen reports the sugar and the harvest that the vine really had" {
-  var state = App.new(3), session = ui.Session.new((80, 24))
+  var player = Player(seed: 3)
   for _ in 0..season.weeks {
-    session.send_keys(wild(1))
-    screen = render(edit session, edit state).replace(",", "")
-    ledger = state.game.plant.ledger
+    screen = player.press(wild(1)).replace(",", "")
+    ledger = player.state.game.plant.ledger
     expect screen.contains("{ledger.made} made = {ledger.used} used + {ledger.stored} stored")
 
-    news = state.game.last_week else panic("a week has passed")
+    news = player.state.game.last_week else panic("a week has passed")
     sale = news.sale
     expect screen.contains("of needs met") == (news.report.meal.shares != news.report.needs)
     expect screen.contains("Sold {sale.sold} for {words.dollars(sale.cents)}") == (sale.sold > 0)
     expect screen.contains(" {sale.too_small} too small.") == (sale.too_small > 0)
   }
 
-  expect state.game.takings.sold > 0 and state.game.takings.too_small > 0
+  expect player.state.game.takings.sold > 0 and player.state.game.takings.too_small > 0
 }
 
 test "a tall terminal keeps the choices next to their question" {
-  var state = App.new(1), session = ui.Session.new((120, 50))
-  expect render(edit session, edit state).lines()[8].contains("p pinch it off")
+  expect Player(seed: 1, size: (120, 50)).screen().lines()[8].contains("p pinch it off")
 }
 
 test "a short terminal still shows the result, and how to play again" {
-  var state = App.new(1), session = ui.Session.new((80, 14))
-  session.send_keys(wild(26))
-  screen = render(edit session, edit state)
+  screen = Player(seed: 1, week: 27, size: (80, 14)).screen()
   expect screen.contains("You earned") and screen.contains("n new")
 }
 
 // ---- What the screen says, against what really happens
-
-// Plays a season by random keys, and calls `check` on each screen, with the game behind it.
-fn play_at_random(seed: u32, check: fn(Season, Str)) {
-  var state = App.new(seed), session = ui.Session.new((80, 24)), rng = random.new(seed)
-  answers = "kkkkkkttttttttpp\r".char_list()
-  loop {
-    screen = render(edit session, edit state)
-    check(state.game, screen)
-    if state.game.is_over() { return }
-    key = if state.game.plant.question() is none { ' ' } else { answers[rng.below(answers.size)] }
-    session.send_keys("{key}")
-  }
-}
 
 // The words inside the card, as one line.
 fn card_text(screen: Str) -> Text {
@@ -229,7 +197,7 @@ test "a leaf's question says what its shade really costs" {
 }
 
 test "a side shoot's card says what it will cost and bear" {
-  said = card_text(screen_after("k"))
+  said = card_text(Player(seed: 1).press("k"))
   expect said.starts_with("It needs 40 sugar a week for 4 weeks.")
   expect said.ends_with(
     "k keep for 3 leaves and a cluster t thin to 1 leaf in 1 week -3 sold p pinch it off -3 sold"
@@ -237,11 +205,12 @@ test "a side shoot's card says what it will cost and bear" {
 }
 
 test "a side shoot in the last weeks doesn't promise a cluster" {
-  var state = App.new(1), session = ui.Session.new((80, 24)), last_card = ""
+  var player = Player(seed: 1), last_card = ""
   for key in "kkkkkkkkk\r ".repeat(season.weeks).chars {
-    session.send_keys("{key}")
-    screen = render(edit session, edit state)
-    if state.game.week >= 22 and screen.contains("A side shoot") { last_card = card_text(screen) }
+    screen = player.press("{key}")
+    if player.state.game.week >= 22 and screen.contains("A side shoot") {
+      last_card = card_text(screen)
+    }
   }
 
   expect last_card.contains("It's too late for it to ripen a cluster. k keep it for its leaves t")
@@ -423,42 +392,41 @@ fn promise(screen: Str, cut: Choice) -> Int? {
 }
 
 // Makes a cut by its key, and compares what the card promised with what the outlook then shows.
-fn check_promise(edit session: ui.Session, edit state: App, cut: Choice) {
-  (before, game) = (render(edit session, edit state), copy state.game)
-  session.send_keys("{key_for(cut)}")
-  after = render(edit session, edit state)
+fn check_promise(edit player: Player, cut: Choice) {
+  (before, game) = (player.screen(), copy player.state.game)
+  after = player.press("{key_for(cut)}")
   if promise(before, cut) is some(change) {
     expect shown_total(after) == shown_total(before) + change
-    expect state.game != game
+    expect player.state.game != game
   } else {
-    expect state.game == game
+    expect player.state.game == game
   }
 }
 
 test "the change that a question promises is what the outlook then shows" {
   seed = u32(each(1, 2, 3))
-  var state = App.new(seed), session = ui.Session.new((80, 24)), rng = random.new(seed)
+  var player = Player(seed), rng = random.new(seed)
   for _ in 0..season.weeks {
-    session.send_keys("k".repeat(rng.below(4)))
-    check_promise(edit session, edit state, if rng.below(3) == 0 { :pinch } else { :thin })
-    session.send_keys(wild(1))
+    _ = player.press("k".repeat(rng.below(4)))
+    check_promise(edit player, if rng.below(3) == 0 { :pinch } else { :thin })
+    _ = player.press(wild(1))
   }
 }
 
 test "a player who does just as the neighbor does has a dead heat" {
-  var state = App.new(1), session = ui.Session.new((80, 24))
-  while not state.game.is_over() {
-    key = if state.game.plant.question() is some(at) {
-      key_for(neighbor.rule_of_thumb(state.game.plant.parts[at], state.game.week))
+  var player = Player(seed: 1)
+  while not player.state.game.is_over() {
+    game = player.state.game
+    key = if game.plant.question() is some(at) {
+      key_for(neighbor.rule_of_thumb(game.plant.parts[at], game.week))
     } else {
       ' '
     }
 
-    session.send_keys("{key}")
-    _ = render(edit session, edit state)
+    _ = player.press("{key}")
   }
 
-  expect render(edit session, edit state).contains("A dead heat")
+  expect player.screen().contains("A dead heat")
 }
 
 test "the result keeps the three crops apart" {
@@ -483,7 +451,7 @@ test "the result keeps the three crops apart" {
 }
 
 test "each key does what README.md says, and nothing more" (seed: u32) {
-  var state = App.new(seed), session = ui.Session.new((60, 14))
+  var player = Player(seed, size: (60, 14))
   var model = Season.new(seed), rng = random.new(seed)
   keys = "kkttp\r  rnx".char_list()
   while not model.is_over() {
@@ -497,47 +465,22 @@ test "each key does what README.md says, and nothing more" (seed: u32) {
       else => {}
     }
 
-    session.send_keys("{key}")
-    _ = render(edit session, edit state)
-    expect state.game == model
+    _ = player.press("{key}")
+    expect player.state.game == model
   }
 }
 
 test "q and y quit from a question or the help, and q alone once the season is over" {
-  var state = App.new(1), session = ui.Session.new((80, 24))
-  session.send_keys(each("qy", "?qy", wild(26) + "q", wild(26) + "?q"))
-  _ = render(edit session, edit state)
-  expect session.has_quit()
+  var player = Player(seed: 1)
+  _ = player.press(each("qy", "?qy", wild(26) + "q", wild(26) + "?q"))
+  expect player.session.has_quit()
 }
 
 // ---- Walking
 
-const right = "\x1b[C"
-const left = "\x1b[D"
-const escape = "\x1b"
-
-// A game on a terminal.
-data Player { state: App, session: ui.Session }
-
-fn Player.new(seed: u32 = 3, size: (Int, Int) = (80, 24)) -> Player {
-  Player { state: App.new(seed), session: ui.Session.new(size) }
-}
-
-// Types the keys, and returns the text that's then on the screen.
-fn Player.press(edit self, keys: Str) -> Text {
-  @session.send_keys(keys)
-  render(edit @session, edit @state)
-}
-
-fn in_week_8() -> Player {
-  var player = Player.new()
-  _ = player.press(wild(7) + "\r")
-  player
-}
-
 test "a walk visits the seedling's five parts, and Escape brings back the first screen" {
-  var player = Player.new()
-  first = player.press("")
+  var player = Player(seed: 3)
+  first = player.screen()
   expect player.press("c") == first
 
   screens = List.filled_by(5, _ => player.press(right))
@@ -557,48 +500,49 @@ test "a walk visits the seedling's five parts, and Escape brings back the first 
 }
 
 test "Enter and Space end a walk, but only when they have something to do" {
-  var player = Player.new(1)
-  expect player.press(right + "\r") == screen_after("\r")
+  var player = Player(seed: 1)
+  expect player.press(right + "\r") == Player(seed: 1).press("\r")
   walking = player.press(right)
   expect player.press("\r") == walking
-  expect player.press(" ") == screen_after(wild(1))
+  expect player.press(" ") == Player(seed: 1, week: 2).screen()
 }
 
 test "there's no walk once the season is over" {
-  expect screen_after(wild(26) + each(right, left, "c")) == screen_after(wild(26))
+  expect Player(seed: 1, week: 27).press(each(right, left, "c"))
+    == Player(seed: 1, week: 27).screen()
 }
 
 test "no key reaches a walk while the help is open, and Escape closes only the help" {
-  var player = Player.new()
+  var player = Player(seed: 3)
   walking = player.press(right)
   _ = player.press("?" + right + "p")
   expect player.press(escape) == walking
 }
 
 test "the picture follows the arrow, even after a look elsewhere" {
-  (up, pot) = ("\x1b[A", "▜███████▛")
-  at_the_foot = screen_after(wild(20) + right)
+  pot = "▜███████▛"
+  at_the_foot = Player(seed: 1, week: 21).press(right)
   expect at_the_foot.contains(pot)
-  expect not screen_after(wild(20) + left).contains(pot)
-  expect screen_after(wild(20) + right + up) != at_the_foot
-  expect screen_after(wild(20) + right + right + up + left) == at_the_foot
+  expect not Player(seed: 1, week: 21).press(left).contains(pot)
+  expect Player(seed: 1, week: 21).press(right + up) != at_the_foot
+  expect Player(seed: 1, week: 21).press(right + right + up + left) == at_the_foot
 }
 
 test "the outlook's \"this\" is the part at the arrow" {
   // The second cluster needs 152 of about 800 sugar that fill a bar, and is picked in the third
   // week.
-  var player = in_week_8()
-  rows = player.press("cc").lines()[12..19]
+  var player = Player(seed: 3, week: 8)
+  rows = player.press("\rcc").lines()[12..19]
   expect rows[0].count("▓") == 4
   expect rows.map(row => row.contains("▓")) == [true, true, true, false, false, false, false]
 }
 
 test "a season with walks but no cuts goes just as one without" {
   seed = u32(each(1, 2, 3))
-  var walker = Player.new(seed), stayer = Player.new(seed), rng = random.new(seed)
+  var walker = Player(seed), stayer = Player(seed), rng = random.new(seed)
   while not stayer.state.game.is_over() {
     for _ in 0..rng.below(4) { _ = walker.press([right, left, "c"][rng.below(3)]) }
-    expect walker.press(escape) == stayer.press("")
+    expect walker.press(escape) == stayer.screen()
     key = ["k", "t", "p", "\r", " ", " "][rng.below(6)]
     expect walker.press(key) == stayer.press(key) and walker.state == stayer.state
   }
@@ -638,8 +582,7 @@ fn leaves_and_tomatoes(parts: [Part]) -> (Int, Int) {
 }
 
 test "every walking card is true, and whole at 80 by 24" {
-  var player = Player.new()
-  _ = player.press(wild(each(0, 1, 3, 7, 12, 19, 20, 25)))
+  var player = Player(seed: 3, week: each(1, 2, 4, 8, 13, 20, 21, 26))
   game = copy player.state.game
   needs = last_report(a_week_on(game)).needs
   for at in walk.route(game.plant.parts) {
@@ -654,8 +597,8 @@ test "every walking card is true, and whole at 80 by 24" {
 // ---- Cutting on a walk
 
 test "a swelling cluster can be thinned, and the arrow stays" {
-  var player = in_week_8()
-  before = player.press("cc")
+  var player = Player(seed: 3, week: 8)
+  before = player.press("\rcc")
   expect before.lines()[12].contains(" 117 ")
   expect harvests(before).join(" ") == "6/6 - 2/5 1/4 1/5 3/6 3/4"
   expect card_text(before)
@@ -673,8 +616,8 @@ test "a swelling cluster can be thinned, and the arrow stays" {
 }
 
 test "tomatoes that are cut off are neither sold nor too small" {
-  var player = in_week_8()
-  screen = player.press("c")
+  var player = Player(seed: 3, week: 8)
+  screen = player.press("\rc")
   expect card_text(screen).contains("100%, 100%, 99%, 98%, 94%, 92% of full size")
   expect promise(screen, :pinch) == -5
   expect player.press("cccccc") == screen
@@ -683,8 +626,8 @@ test "tomatoes that are cut off are neither sold nor too small" {
 }
 
 test "a finished side shoot goes with everything on it" {
-  var player = in_week_8()
-  screen = player.press(right.repeat(4))
+  var player = Player(seed: 3, week: 8)
+  screen = player.press("\r" + right.repeat(4))
   expect card_text(screen)
     .starts_with("Needs 0 this week. Not waiting. It carries 3 leaves and 4 tomatoes")
   expect promise(screen, :thin) is none and promise(screen, :pinch) == 1
@@ -698,8 +641,8 @@ test "a finished side shoot goes with everything on it" {
 }
 
 test "pinching the tip tops the vine, and ends the walk" {
-  var player = in_week_8()
-  screen = player.press(left)
+  var player = Player(seed: 3, week: 8)
+  screen = player.press("\r" + left)
   expect screen.contains("Walking: the tip") and player.press("t") == screen
   expect promise(screen, :thin) is none and promise(screen, :pinch) == -16
   topped = player.press("p")
@@ -708,7 +651,7 @@ test "pinching the tip tops the vine, and ends the walk" {
   on_the_stem = player.state.game.plant.parts.count(one => one.parent == part.main_stem)
   expect player.press(" ").contains("2,966 made = 2,809 used + 157 stored")
   for title in ["An aging leaf", "A new leaf", "A new leaf", "Nothing more to decide"] {
-    expect player.press("").contains(title)
+    expect player.screen().contains(title)
     _ = player.press("k")
   }
 
@@ -717,8 +660,8 @@ test "pinching the tip tops the vine, and ends the walk" {
 }
 
 test "a growing side shoot takes its waiting leaf with it" {
-  var player = Player.new()
-  screen = player.press(wild(3) + right.repeat(4))
+  var player = Player(seed: 3, week: 4)
+  screen = player.press(right.repeat(4))
   expect card_text(screen).contains("It carries 2 leaves") and promise(screen, :pinch) == -12
   expect player.press("p" + escape).contains("A new leaf")
   expect player.press("k").contains("A cluster of")
@@ -726,8 +669,8 @@ test "a growing side shoot takes its waiting leaf with it" {
 }
 
 test "a growing side shoot that's thinned stops where it is" {
-  var player = Player.new()
-  screen = player.press(wild(3) + right.repeat(4) + "t")
+  var player = Player(seed: 3, week: 4)
+  screen = player.press(right.repeat(4) + "t")
   shoot = player.state.walked_to else panic("the arrow stays")
   expect screen.contains("Needs 0 this week") and promise(screen, :thin) is none
   expect player.state.game.plant.parts.count(one => one.is_undecided) == 3
@@ -740,18 +683,18 @@ test "a growing side shoot that's thinned stops where it is" {
 
 test "on a waiting part, a key answers its question" {
   key = each("k", "t", "p")
-  expect screen_after(right.repeat(3) + key + escape) == screen_after(key)
-  expect screen_after(right.repeat(4) + key + escape).contains("A new leaf")
-  expect screen_after("kp k" + "c" + key + escape) == screen_after("kp k" + key)
+  expect Player(seed: 1).press(right.repeat(3) + key + escape) == Player(seed: 1).press(key)
+  expect Player(seed: 1).press(right.repeat(4) + key + escape).contains("A new leaf")
+  expect Player(seed: 1).press("kp k" + "c" + key + escape) == Player(seed: 1).press("kp k" + key)
 }
 
 test "on any other part, k just walks on" {
-  expect screen_after(right + "k") == screen_after(right + right)
-  expect screen_after(left + "k") == screen_after("")
+  expect Player(seed: 1).press(right + "k") == Player(seed: 1).press(right + right)
+  expect Player(seed: 1).press(left + "k") == Player(seed: 1).screen()
 }
 
 test "a cluster of seven shows every size and both cuts" {
-  var player = Player.new(), seen = 0
+  var player = Player(seed: 3), seen = 0
   for _ in 0..season.weeks {
     for bearer in copy player.state.game.plant.parts {
       if bearer.organ is not :cluster(_) { continue }
@@ -770,7 +713,7 @@ test "a cluster of seven shows every size and both cuts" {
 }
 
 test "a vine that's topped and bare has no walk, and still sees the season out" {
-  var player = Player.new()
+  var player = Player(seed: 3)
   bare = player.press(right + "ppppp")
   expect bare.contains("Nothing more to decide") and bare.contains("Outlook")
   for key in [right, left, "c"] { expect player.press(key) == bare }
@@ -779,14 +722,10 @@ test "a vine that's topped and bare has no walk, and still sees the season out" 
 
 test "the change that a walking card promises is what the outlook then shows" {
   seed = u32(each(1, 2, 3))
-  var player = Player.new(seed), rng = random.new(seed)
+  var player = Player(seed), rng = random.new(seed)
   for _ in 0..season.weeks {
     _ = player.press([right, right, "c", "c", left][rng.below(5)].repeat(rng.between(1, 8)))
-    check_promise(
-      edit player.session,
-      edit player.state,
-      if rng.below(3) == 0 { :pinch } else { :thin },
-    )
+    check_promise(edit player, if rng.below(3) == 0 { :pinch } else { :thin })
     _ = player.press(wild(1))
   }
 }
@@ -794,8 +733,8 @@ test "the change that a walking card promises is what the outlook then shows" {
 test "random walks and cuts play a whole season on any size of terminal" {
   seed = u32(each(0..3))
   size = each((1, 1), (20, 6), (80, 24), (200, 70))
-  var player = Player.new(seed, size), rng = random.new(seed)
-  keys = [right, right, right, left, "c", "c", escape, "k", "t", "t", "p", "\r", " ", " ", "\x1b[A"]
+  var player = Player(seed, size: size), rng = random.new(seed)
+  keys = [right, right, right, left, "c", "c", escape, "k", "t", "t", "p", "\r", " ", " ", up]
   for _ in 0..1500 {
     if player.state.game.is_over() { break }
     screen = player.press(keys[rng.below(keys.size)])
@@ -807,26 +746,20 @@ test "random walks and cuts play a whole season on any size of terminal" {
 
 // ---- A cut's figure counts to the end of the season
 
-// The screen in this week, with everything kept so far, after these keys.
-fn in_week(week: Size, keys: Str = "", seed: u32 = 3) -> Text {
-  var player = Player.new(seed)
-  player.press(wild(week - 1) + keys)
-}
-
 test "a new leaf's question in week 8 has a figure for each cut" {
-  screen = in_week(8)
+  screen = Player(seed: 3, week: 8).screen()
   expect screen.contains("A new leaf") and card_text(screen).contains("will shade 13 leaves")
   expect card_text(screen).ends_with("t thin it to half its size +0 sold p pinch it off +5 sold")
 }
 
 test "cutting a swelling cluster in week 8 sells more" {
-  said = card_text(in_week(8, "cc"))
+  said = card_text(Player(seed: 3, week: 8).press("cc"))
   expect said.contains("It's at 47%, 43%, 43%, 42%, 41% of full size.")
   expect said.ends_with("t thin to 4 +5 sold p pinch it all off +9 sold")
 }
 
 test "a cluster of seven in week 12 has room for a figure of two digits" {
-  screen = in_week(12, "cccc")
+  screen = Player(seed: 3, week: 12).press("cccc")
   said = card_text(screen)
   expect said.contains("It's at 19%, 17%, 16%, ") and said.count("%") == 7
   expect said.ends_with("t thin to 6 +1 sold p pinch it all off +13 sold")
@@ -834,13 +767,13 @@ test "a cluster of seven in week 12 has room for a figure of two digits" {
 }
 
 test "topping pays in week 20, and the tip still warns" {
-  said = card_text(in_week(20, left))
+  said = card_text(Player(seed: 3, week: 20).press(left))
   expect said.contains("Careful: without its tip, the main stem would never bear anything new")
   expect said.ends_with("p pinch it to top the vine +4 sold")
 }
 
 test "nothing after the last week counts" {
-  said = card_text(in_week(26, "cc"))
+  said = card_text(Player(seed: 3, week: 26).press("cc"))
   expect said.contains("It's at 53%, 49%, 47%, 45%, 41%, 39% of full size.")
   expect said.ends_with("t thin to 5 +0 sold p pinch it all off +0 sold")
 }
@@ -852,7 +785,7 @@ fn help_text(screen: Str) -> Text {
 }
 
 test "the help says what a figure counts, and all of it fits" {
-  screen = in_week(1, "?")
+  screen = Player(seed: 3).press("?")
   said = help_text(screen)
   expect said.starts_with(words.how_to_play.join(" ") + " escape back")
   expect said.contains(
@@ -863,7 +796,7 @@ test "the help says what a figure counts, and all of it fits" {
 }
 
 test "the figures leave the crops as they were" {
-  said = card_text(in_week(27))
+  said = card_text(Player(seed: 3, week: 27).screen())
   expect said.contains("You earned $8.36 11 sold, 73 too small")
   expect said.contains("Your neighbor earned $29.28 51 sold")
 }
@@ -871,7 +804,7 @@ test "the figures leave the crops as they were" {
 // ---- Small terminals
 
 test "below 80 by 24, the screen says what it wants, and the keys still work" {
-  var player = Player.new(3, each((80, 23), (79, 24), (60, 24), (200, 10), (30, 50)))
+  var player = Player(seed: 3, size: each((80, 23), (79, 24), (60, 24), (200, 10), (30, 50)))
   for keys in ["", right, "p", "?", "?", wild(26)] {
     expect player.press(keys).contains("Game wants 80 by 24")
   }
@@ -880,10 +813,10 @@ test "below 80 by 24, the screen says what it wants, and the keys still work" {
 }
 
 test "the notice goes once the terminal is large enough" {
-  var player = Player.new(3, (60, 24))
-  expect player.press("").contains("80 by 24")
+  var player = Player(seed: 3, size: (60, 24))
+  expect player.screen().contains("80 by 24")
   player.session.resize(each((80, 24), (120, 50)))
-  expect not player.press("").contains("80 by 24")
+  expect not player.screen().contains("80 by 24")
 }
 
 // ---- Quitting
@@ -891,8 +824,8 @@ test "the notice goes once the terminal is large enough" {
 const quit_question = "Quit? This season would be lost."
 
 test "q on a walk asks first, and only y, n and Escape answer" {
-  var player = Player.new()
-  walking = player.press(wild(7) + "cc")
+  var player = Player(seed: 3, week: 8)
+  walking = player.press("cc")
   expect card_text(walking).contains("47%, 43%, 43%, 42%, 41%")
 
   asking = player.press("q")
@@ -907,24 +840,11 @@ test "q on a walk asks first, and only y, n and Escape answer" {
 }
 
 test "q in the help asks first, and n brings back the help" {
-  var player = Player.new()
-  help = player.press(wild(19) + "?")
+  var player = Player(seed: 3, week: 20)
+  help = player.press("?")
   asking = player.press("q")
   expect not player.session.has_quit() and asking.contains(quit_question)
   expect player.press("n") == help
-}
-
-// Plays a season by random keys, with walks, the help and scrolling, and calls `check` on each
-// screen before the result.
-fn roam(seed: u32, size: (Int, Int), check: fn(Player, Str)) {
-  (down, page_down) = ("\x1b[B", "\x1b[6~")
-  keys = [right, left, "c", escape, "k", "t", "p", "?", down, page_down, "\r", wild(2)]
-  var player = Player.new(seed, size), rng = random.new(seed)
-  var screen = player.press("")
-  while not player.state.game.is_over() {
-    check(player, screen)
-    screen = player.press(keys[rng.below(keys.size)])
-  }
 }
 
 test "no one key loses a season, on any screen" {
@@ -932,7 +852,7 @@ test "no one key loses a season, on any screen" {
     for event in player.session.active_events() {
       var trial = copy player
       trial.session.send_event(event)
-      _ = trial.press("")
+      _ = trial.screen()
       (was, now) = (player.state.game, trial.state.game)
       expect not trial.session.has_quit() and now.seed == was.seed and now.week >= was.week
     }
@@ -975,43 +895,43 @@ test "q asks on any screen, and nothing that's pressed then changes the season o
 const too_late = "It's too late to ripen a cluster."
 
 test "a late side shoot warns on a walk, until it's thinned to stop short of its cluster" {
-  said = card_text(in_week(19, left.repeat(3)))
+  said = card_text(Player(seed: 3, week: 19).press(left.repeat(3)))
   expect said.contains("It's waiting.") and said.contains(too_late)
 
-  thinned = in_week(19, left.repeat(3) + "t")
+  thinned = Player(seed: 3, week: 19).press(left.repeat(3) + "t")
   expect thinned.contains("Walking: a side shoot") and not thinned.contains(too_late)
 }
 
 test "a side shoot's warning goes by how far it has grown" {
-  nearly_there = card_text(in_week(19, left.repeat(11)))
+  nearly_there = card_text(Player(seed: 3, week: 19).press(left.repeat(11)))
   expect nearly_there.contains("2 leaves and 0 tomatoes") and not nearly_there.contains(too_late)
 
-  bare = card_text(in_week(20, left.repeat(6)))
+  bare = card_text(Player(seed: 3, week: 20).press(left.repeat(6)))
   expect bare.contains("Not waiting. It carries 0 leaves") and bare.contains(too_late)
 
-  bearing = card_text(in_week(20, left.repeat(14)))
+  bearing = card_text(Player(seed: 3, week: 20).press(left.repeat(14)))
   expect bearing.contains("and 6 tomatoes") and not bearing.contains(too_late)
 }
 
 test "a side shoot that goes short comes to warn, and its cuts still fit" {
-  in_time = card_text(in_week(18, left.repeat(5), seed: 5))
+  in_time = card_text(Player(seed: 5, week: 18).press(left.repeat(5)))
   expect in_time.contains("It carries 1 leaf") and not in_time.contains(too_late)
 
-  screen = in_week(19, left.repeat(7), seed: 5)
+  screen = Player(seed: 5, week: 19).press(left.repeat(7))
   expect screen.contains(too_late) and not screen.contains("…")
   expect promise(screen, :thin) is not none and promise(screen, :pinch) is not none
 }
 
 test "any side shoot's walking card warns just when it's growing a cluster that can't be picked" {
   seed = u32(each(1..=6))
-  var player = Player.new(seed), rng = random.new(seed), warnings = 0
+  var player = Player(seed), rng = random.new(seed), warnings = 0
   while not player.state.game.is_over() {
     game = copy player.state.game
     for at, subject in game.plant.parts {
       if subject.organ is not :shoot(_) or at == part.main_stem { continue }
 
       player.state.walked_to = at
-      screen = player.press("")
+      screen = player.screen()
       will_flower = borne_at_best(game, at, game.week + 3).any(one => one.organ is :cluster(_))
       is_picked = borne_at_best(game, at).any(one => one.organ is :removed)
       expect screen.contains(too_late) == (will_flower and not is_picked)
@@ -1036,23 +956,23 @@ test "a late cluster's total is what it would draw in the weeks that are left" {
     (20, "k".repeat(5), "keep 6, for 600 sugar in all"),
   )
 
-  said = card_text(in_week(week, keys))
+  said = card_text(Player(seed: 3, week: week).press(keys))
   expect said.contains(total) and said.contains("can't ripen") == (week > 20)
 }
 
 test "a cluster in the last week counts just that week" {
-  expect in_week(26, "k".repeat(12), seed: 5).contains("keep 5, for 16 sugar in all")
+  expect Player(seed: 5, week: 26).press("k".repeat(12)).contains("keep 5, for 16 sugar in all")
 }
 
 test "a late side shoot counts only the weeks that the season has" {
   (seed, week, keeps, span) =
     each((3, 23, 7, "4 weeks"), (1, 24, 5, "3 weeks"), (0, 25, 8, "2 weeks"), (5, 26, 11, "1 week"))
-  expect card_text(in_week(week, "k".repeat(keeps), u32(seed)))
+  expect card_text(Player(u32(seed), week).press("k".repeat(keeps)))
     .starts_with("It needs 40 sugar a week for {span}. It's too late for it to ripen a cluster.")
 }
 
 test "a side shoot in the last week has every choice, and none promises a leaf" {
-  said = card_text(in_week(26, "k".repeat(11), seed: 5))
+  said = card_text(Player(seed: 5, week: 26).press("k".repeat(11)))
   expect ["k keep", "t thin", "p pinch"].all(choice => said.contains(choice))
   expect not said.contains("leaf") and not said.contains("leaves")
 }
@@ -1084,8 +1004,9 @@ const not_money =
   "counts tomatoes, not money: a plus can earn less, as the price changes from week to week."
 
 test "topping in week 12 shows a plus, and the help says that a plus can earn less" {
-  expect card_text(in_week(12, left, seed: 9)).ends_with("p pinch it to top the vine +2 sold")
-  expect help_text(in_week(12, left + "?", seed: 9)).contains(not_money)
+  expect card_text(Player(seed: 9, week: 12).press(left))
+    .ends_with("p pinch it to top the vine +2 sold")
+  expect help_text(Player(seed: 9, week: 12).press(left + "?")).contains(not_money)
 }
 
 test "wherever a figure shows, ? brings up the whole help, which says that it isn't money" {
