@@ -1,10 +1,14 @@
 import random
 import ./light
 import ./neighbor
-import ./part { Part }
-import ./vine { Report }
 import ./walk
-import ./view_tests/player { Player, down, escape, left, play_at_random, right, roam, up, wild }
+import ./view_tests/player {
+  Player, down, escape, key_to, left, play_at_random, right, roam, up, wild,
+}
+import ./view_tests/reading { box_text, harvests, pot_base, pot_rim, promise, shown_total }
+import ./view_tests/truth {
+  a_week_on, borne_at_best, gain_without, last_report, meals_at_best, true_facts, week_picked,
+}
 
 test "each kind of part comes up in turn" {
   expect Player(seed: 1).screen().contains("A new leaf")
@@ -69,10 +73,9 @@ test "the help and the key line explain walking" {
 }
 
 test "the arrows look along the vine, until the next decision" {
-  pot = "▜█████▛"
-  expect not Player(seed: 1, week: 21).screen().contains(pot)
-  expect Player(seed: 1, week: 21).press(down.repeat(30)).contains(pot)
-  expect not Player(seed: 1, week: 21).press(down.repeat(30) + up).contains(pot)
+  expect not Player(seed: 1, week: 21).screen().contains(pot_base)
+  expect Player(seed: 1, week: 21).press(down.repeat(30)).contains(pot_base)
+  expect not Player(seed: 1, week: 21).press(down.repeat(30) + up).contains(pot_base)
   expect Player(seed: 1, week: 21).press(down.repeat(30) + wild(1))
     == Player(seed: 1, week: 22).screen()
 }
@@ -123,38 +126,13 @@ test "a short terminal still shows the result, and how to play again" {
 
 // ---- What the screen says, against what really happens
 
-// The words inside the card, as one line.
-fn card_text(screen: Str) -> Text {
-  inside = screen.cut_text("╰").0.lines().filter_map(line => line.split_text("│").get(1))
-  inside.join(" ").words().list().join(" ")
-}
-
-// The game a week later, if everything is kept.
-fn a_week_on(take game: Season) -> Season {
-  game.keep_the_rest()
-  game.pass_week()
-  game
-}
-
-fn last_report(game: Season) -> Report { game.last_week?.report else panic("a week has passed") }
-
-// Plays on until the cluster at `at` is picked. It's none if the season ends first.
-fn week_picked(take game: Season, at: Size) -> Int? {
-  while not game.is_over() {
-    game = a_week_on(game)
-    if game.plant.parts[at].organ is :removed { return game.week - 1 }
-  }
-
-  none
-}
-
 test "an aging leaf's card says what it will really make and need" {
   play_at_random(each(1, 2, 3), (game, screen) => {
     if game.plant.question() is some(at) and screen.contains("An aging leaf") {
       leaf = game.plant.parts[at]
       lit = light.percent_at(game.plant.parts, leaf.place)
       report = last_report(a_week_on(game))
-      expect card_text(screen).starts_with(
+      expect box_text(screen).starts_with(
         "It's {leaf.age} weeks old, and gets {lit}% of the light. "
           + "This week it makes {report.made[at]} sugar and needs {report.needs[at]}."
       )
@@ -171,7 +149,7 @@ test "a new leaf's card counts the leaves that it really shades" {
         other => other.organ is :leaf(_) and light.percent_at([parts[at]], other.place) < 100
       )
       need = last_report(a_week_on(game)).needs[at]
-      expect card_text(screen).starts_with(
+      expect box_text(screen).starts_with(
         "It gets {lit}% of the light, and will shade {shaded.with_noun("leaf", "leaves")} below. "
           + "It needs {need} sugar a week"
       )
@@ -179,25 +157,17 @@ test "a new leaf's card counts the leaves that it really shades" {
   })
 }
 
-// How much more the other parts really make this week, if the one at `at` is pinched first.
-fn gain_without(game: Season, at: Size) -> Int {
-  var pruned = copy game
-  pruned.tend(at, :pinch)
-  made = last_report(a_week_on(game)).made
-  last_report(a_week_on(pruned)).made.sum() - (made.sum() - made[at])
-}
-
 test "a leaf's question says what its shade really costs" {
   play_at_random(each(1, 2, 3), (game, screen) => {
     if game.plant.question() is some(at) and game.plant.parts[at].organ is :leaf(_) {
-      said = card_text(screen).replace(".", " ")
+      said = box_text(screen).replace(".", " ")
       expect said.contains("Its shade costs {gain_without(game, at)} ")
     }
   })
 }
 
 test "a side shoot's card says what it will cost and bear" {
-  said = card_text(Player(seed: 1).press("k"))
+  said = box_text(Player(seed: 1).press("k"))
   expect said.starts_with("It needs 40 sugar a week for 4 weeks.")
   expect said.ends_with(
     "k keep for 3 leaves and a cluster t thin to 1 leaf in 1 week -3 sold p pinch it off -3 sold"
@@ -209,26 +179,11 @@ test "a side shoot in the last weeks doesn't promise a cluster" {
   for key in "kkkkkkkkk\r ".repeat(season.weeks).chars {
     screen = player.press("{key}")
     if player.state.game.week >= 22 and screen.contains("A side shoot") {
-      last_card = card_text(screen)
+      last_card = box_text(screen)
     }
   }
 
   expect last_card.contains("It's too late for it to ripen a cluster. k keep it for its leaves t")
-}
-
-// What the side shoot at `at` puts out from this week through `last_week`, if all is kept and sugar
-// never runs short.
-fn borne_at_best(game: Season, at: Size, last_week: Size = season.weeks) -> List<Part> {
-  var plant = copy game.plant
-  for _ in game.week..=last_week {
-    plant.keep_the_rest()
-    _ = plant.pass_week(sun: 100_000, flowers: 4)
-  }
-
-  base = plant.parts[at].place
-  plant.parts[game.plant.parts.size..].filter(
-    one => one.place.lane == base.lane and 1 <= one.place.height - base.height <= 4
-  )
 }
 
 test "a side shoot's card offers a cluster only if there's time to pick it" {
@@ -236,7 +191,7 @@ test "a side shoot's card offers a cluster only if there's time to pick it" {
   for seed in 1..=6 {
     play_at_random(u32(seed), (game, screen) => {
       if game.plant.question() is some(at) and game.plant.parts[at].organ is :shoot(_) {
-        (said, borne) = (card_text(screen), borne_at_best(game, at))
+        (said, borne) = (box_text(screen), borne_at_best(game, at))
         is_picked = borne.any(one => one.organ is :removed)
         leaves = borne.count(one => one.organ is :leaf(_))
         expect said.contains("too late") == not is_picked
@@ -251,21 +206,10 @@ test "a side shoot's card offers a cluster only if there's time to pick it" {
   expect weeks_seen.has(17) and weeks_seen.has(18)
 }
 
-// What the part at `at` draws in each week that's left, if all is kept and sugar never runs short.
-fn meals_at_best(game: Season, at: Size) -> List<Int> {
-  var plant = copy game.plant, meals = List<Int>()
-  for _ in game.week..=season.weeks {
-    plant.keep_the_rest()
-    meals.push(plant.pass_week(sun: 100_000, flowers: 4).meal.shares[at])
-  }
-
-  meals
-}
-
 test "a cluster's card gives what it would draw, the week that it will be picked, and the price" {
   play_at_random(each(1, 2, 3), (game, screen) => {
     if game.plant.question() is some(at) and game.plant.parts[at].organ is :cluster(cluster) {
-      (said, flowers) = (card_text(screen), cluster.tomatoes.size)
+      (said, flowers) = (box_text(screen), cluster.tomatoes.size)
       if week_picked(game, at) is some(week) {
         price = words.dollars(market.price(week))
         expect said.contains("draws hardest in week {game.week + 4},")
@@ -296,10 +240,10 @@ test "the next cluster to ripen is the one that will be picked first" {
 
     if harvests.min_by(harvest => harvest.0) is some((week, tomatoes)) {
       sizes = tomatoes.map(size => "{size}%").join(", ")
-      expect card_text(screen)
+      expect box_text(screen)
         .contains("ripens in week {week}. So far it's at {sizes} of full size.")
     } else {
-      expect card_text(screen).starts_with("No tomatoes are on the way.")
+      expect box_text(screen).starts_with("No tomatoes are on the way.")
     }
   })
 }
@@ -371,30 +315,10 @@ test "the outlook's title has what's left to sell, and the rows add up to it in 
   })
 }
 
-// The outlook's "sold" column, with a dash for a week that has no harvest.
-fn harvests(screen: Str) -> List<Text> {
-  screen.lines()[12..19].map(line => {
-    row = line.split_text("│").list()[1]
-    "{row.words().first_where(word => word.contains("/")) else "-"}"
-  })
-}
-
-fn shown_total(screen: Str) -> Int {
-  title = screen.cut_text("Outlook: ").1 else panic("the outlook is on the screen")
-  title.cut(' ').0.to_int() else panic("its title has a total")
-}
-
-// The change that the card shows beside this cut. It's none if the cut isn't on offer.
-fn promise(screen: Str, cut: Choice) -> Int? {
-  line = try card_text(screen).cut_text(" {key_for(cut)} {cut.name} ").1
-  figure = line.cut_text(" sold").0.words().last() else panic("the line is empty")
-  figure.to_int() else panic("every cut has a figure")
-}
-
 // Makes a cut by its key, and compares what the card promised with what the outlook then shows.
 fn check_promise(edit player: Player, cut: Choice) {
   (before, game) = (player.screen(), copy player.state.game)
-  after = player.press("{key_for(cut)}")
+  after = player.press(key_to(cut))
   if promise(before, cut) is some(change) {
     expect shown_total(after) == shown_total(before) + change
     expect player.state.game != game
@@ -418,12 +342,12 @@ test "a player who does just as the neighbor does has a dead heat" {
   while not player.state.game.is_over() {
     game = player.state.game
     key = if game.plant.question() is some(at) {
-      key_for(neighbor.rule_of_thumb(game.plant.parts[at], game.week))
+      key_to(neighbor.rule_of_thumb(game.plant.parts[at], game.week))
     } else {
-      ' '
+      " "
     }
 
-    _ = player.press("{key}")
+    _ = player.press(key)
   }
 
   expect player.screen().contains("A dead heat")
@@ -441,12 +365,12 @@ test "the result keeps the three crops apart" {
     ]
 
     for (who, sale) in crops {
-      expect card_text(screen).contains(
+      expect box_text(screen).contains(
         "{who} earned {words.dollars(sale.cents)} {sale.sold} sold, {sale.too_small} too small"
       )
     }
 
-    expect card_text(screen).count("●") == game.takings.sold
+    expect box_text(screen).count("●") == game.takings.sold
   })
 }
 
@@ -489,7 +413,7 @@ test "a walk visits the seedling's five parts, and Escape brings back the first 
     expect screens[stop].contains(if stop is 2 | 3 { "It's waiting." } else { "Not waiting." })
   }
 
-  expect card_text(screens[1]).starts_with(
+  expect box_text(screens[1]).starts_with(
     "Needs 12 this week. Not waiting. It's 2 weeks old, and gets 91% of the light. "
       + "This week it makes 65 sugar. Its shade costs 18."
   )
@@ -520,10 +444,9 @@ test "no key reaches a walk while the help is open, and Escape closes only the h
 }
 
 test "the picture follows the arrow, even after a look elsewhere" {
-  pot = "▜███████▛"
   at_the_foot = Player(seed: 1, week: 21).press(right)
-  expect at_the_foot.contains(pot)
-  expect not Player(seed: 1, week: 21).press(left).contains(pot)
+  expect at_the_foot.contains(pot_rim)
+  expect not Player(seed: 1, week: 21).press(left).contains(pot_rim)
   expect Player(seed: 1, week: 21).press(right + up) != at_the_foot
   expect Player(seed: 1, week: 21).press(right + right + up + left) == at_the_foot
 }
@@ -548,39 +471,6 @@ test "a season with walks but no cuts goes just as one without" {
   }
 }
 
-// What a walking card should say of the part at `at`, going by what happens to the vine.
-fn true_facts(game: Season, at: Size) -> Text {
-  parts = game.plant.parts
-  match parts[at].organ {
-    :leaf(_) => "It's {parts[at].age.with_noun("week", "weeks")} old, and gets "
-      + "{light.percent_at(parts, parts[at].place)}% of the light. This week it makes "
-      + "{last_report(a_week_on(game)).made[at]} sugar. Its shade costs {gain_without(game, at)}."
-    :shoot(_) if at == part.main_stem => "the main stem would never bear anything new again."
-    :shoot(_) => {
-      var pruned = copy game
-      pruned.tend(at, :pinch)
-      (before, after) = (leaves_and_tomatoes(parts), leaves_and_tomatoes(pruned.plant.parts))
-      "It carries {(before.0 - after.0).with_noun("leaf", "leaves")} and "
-        + "{(before.1 - after.1).with_noun("tomato", "tomatoes")}, which would go with it."
-    }
-    :cluster(
-      cluster
-    ) => "It's at {cluster.tomatoes.map(size => "{size}%").join(", ")} of full size. "
-      + if week_picked(game, at) is some(week) {
-        "It's picked in week {week} at {words.dollars(market.price(week))}."
-      } else {
-        "It can't ripen"
-      }
-    :removed => panic("the arrow is at a removed part")
-  }
-}
-
-fn leaves_and_tomatoes(parts: [Part]) -> (Int, Int) {
-  tomatoes =
-    parts.sum(one => if one.organ is :cluster(cluster) { cluster.tomatoes.size } else { 0 })
-  (parts.count(one => one.organ is :leaf(_)), tomatoes)
-}
-
 test "every walking card is true, and whole at 80 by 24" {
   var player = Player(seed: 3, week: each(1, 2, 4, 8, 13, 20, 21, 26))
   game = copy player.state.game
@@ -588,8 +478,8 @@ test "every walking card is true, and whole at 80 by 24" {
   for at in walk.route(game.plant.parts) {
     screen = player.press(right)
     waiting = if game.plant.parts[at].is_undecided { "It's waiting." } else { "Not waiting." }
-    expect card_text(screen).starts_with("Needs {needs[at]} this week. {waiting}")
-    expect card_text(screen).contains(true_facts(game, at))
+    expect box_text(screen).starts_with("Needs {needs[at]} this week. {waiting}")
+    expect box_text(screen).contains(true_facts(game, at))
     expect screen.contains("Outlook") and not screen.contains("…")
   }
 }
@@ -601,13 +491,13 @@ test "a swelling cluster can be thinned, and the arrow stays" {
   before = player.press("\rcc")
   expect before.lines()[12].contains(" 117 ")
   expect harvests(before).join(" ") == "6/6 - 2/5 1/4 1/5 3/6 3/4"
-  expect card_text(before)
+  expect box_text(before)
     == "Needs 152 this week. Not waiting. It's at 47%, 43%, 43%, 42%, 41% of full size. "
       + "It's picked in week 10 at $0.72. "
       + "k keep it, and walk on t thin to 4 +5 sold p pinch it all off +9 sold"
 
   after = player.press("t")
-  expect card_text(after).contains("Not waiting. It's at 47%, 43%, 43%, 42% of full size.")
+  expect box_text(after).contains("Not waiting. It's at 47%, 43%, 43%, 42% of full size.")
   expect harvests(after).join(" ") == "6/6 - 3/4 2/4 2/5 4/6 4/4"
 
   next_week = player.press(" ")
@@ -618,7 +508,7 @@ test "a swelling cluster can be thinned, and the arrow stays" {
 test "tomatoes that are cut off are neither sold nor too small" {
   var player = Player(seed: 3, week: 8)
   screen = player.press("\rc")
-  expect card_text(screen).contains("100%, 100%, 99%, 98%, 94%, 92% of full size")
+  expect box_text(screen).contains("100%, 100%, 99%, 98%, 94%, 92% of full size")
   expect promise(screen, :pinch) == -5
   expect player.press("cccccc") == screen
   expect player.press("p ").contains("2,966 made = 2,832 used + 134 stored")
@@ -628,7 +518,7 @@ test "tomatoes that are cut off are neither sold nor too small" {
 test "a finished side shoot goes with everything on it" {
   var player = Player(seed: 3, week: 8)
   screen = player.press("\r" + right.repeat(4))
-  expect card_text(screen)
+  expect box_text(screen)
     .starts_with("Needs 0 this week. Not waiting. It carries 3 leaves and 4 tomatoes")
   expect promise(screen, :thin) is none and promise(screen, :pinch) == 1
   expect walk.route(player.state.game.plant.parts).size == 24
@@ -662,7 +552,7 @@ test "pinching the tip tops the vine, and ends the walk" {
 test "a growing side shoot takes its waiting leaf with it" {
   var player = Player(seed: 3, week: 4)
   screen = player.press(right.repeat(4))
-  expect card_text(screen).contains("It carries 2 leaves") and promise(screen, :pinch) == -12
+  expect box_text(screen).contains("It carries 2 leaves") and promise(screen, :pinch) == -12
   expect player.press("p" + escape).contains("A new leaf")
   expect player.press("k").contains("A cluster of")
   expect player.press("k ").contains("761 made = 643 used + 118 stored")
@@ -700,7 +590,7 @@ test "a cluster of seven shows every size and both cuts" {
       if bearer.organ is not :cluster(_) { continue }
       screen = player.press("c")
       if screen.contains("a cluster of 7") {
-        expect card_text(screen).count("%") == 7 and not screen.contains("…")
+        expect box_text(screen).count("%") == 7 and not screen.contains("…")
         expect promise(screen, :thin) is not none and promise(screen, :pinch) is not none
         seen += 1
       }
@@ -748,45 +638,39 @@ test "random walks and cuts play a whole season on any size of terminal" {
 
 test "a new leaf's question in week 8 has a figure for each cut" {
   screen = Player(seed: 3, week: 8).screen()
-  expect screen.contains("A new leaf") and card_text(screen).contains("will shade 13 leaves")
-  expect card_text(screen).ends_with("t thin it to half its size +0 sold p pinch it off +5 sold")
+  expect screen.contains("A new leaf") and box_text(screen).contains("will shade 13 leaves")
+  expect box_text(screen).ends_with("t thin it to half its size +0 sold p pinch it off +5 sold")
 }
 
 test "cutting a swelling cluster in week 8 sells more" {
-  said = card_text(Player(seed: 3, week: 8).press("cc"))
+  said = box_text(Player(seed: 3, week: 8).press("cc"))
   expect said.contains("It's at 47%, 43%, 43%, 42%, 41% of full size.")
   expect said.ends_with("t thin to 4 +5 sold p pinch it all off +9 sold")
 }
 
 test "a cluster of seven in week 12 has room for a figure of two digits" {
   screen = Player(seed: 3, week: 12).press("cccc")
-  said = card_text(screen)
+  said = box_text(screen)
   expect said.contains("It's at 19%, 17%, 16%, ") and said.count("%") == 7
   expect said.ends_with("t thin to 6 +1 sold p pinch it all off +13 sold")
   expect not screen.contains("…")
 }
 
 test "topping pays in week 20, and the tip still warns" {
-  said = card_text(Player(seed: 3, week: 20).press(left))
+  said = box_text(Player(seed: 3, week: 20).press(left))
   expect said.contains("Careful: without its tip, the main stem would never bear anything new")
   expect said.ends_with("p pinch it to top the vine +4 sold")
 }
 
 test "nothing after the last week counts" {
-  said = card_text(Player(seed: 3, week: 26).press("cc"))
+  said = box_text(Player(seed: 3, week: 26).press("cc"))
   expect said.contains("It's at 53%, 49%, 47%, 45%, 41%, 39% of full size.")
   expect said.ends_with("t thin to 5 +0 sold p pinch it all off +0 sold")
 }
 
-// The words inside the help, as one line.
-fn help_text(screen: Str) -> Text {
-  inside = screen.lines().filter_map(line => line.split_text("│").get(1))
-  inside.join(" ").words().list().join(" ")
-}
-
 test "the help says what a figure counts, and all of it fits" {
   screen = Player(seed: 3).press("?")
-  said = help_text(screen)
+  said = box_text(screen)
   expect said.starts_with(words.how_to_play.join(" ") + " escape back")
   expect said.contains(
     "change in tomatoes sold, and counts from this week to the end of the season."
@@ -796,7 +680,7 @@ test "the help says what a figure counts, and all of it fits" {
 }
 
 test "the figures leave the crops as they were" {
-  said = card_text(Player(seed: 3, week: 27).screen())
+  said = box_text(Player(seed: 3, week: 27).screen())
   expect said.contains("You earned $8.36 11 sold, 73 too small")
   expect said.contains("Your neighbor earned $29.28 51 sold")
 }
@@ -826,7 +710,7 @@ const quit_question = "Quit? This season would be lost."
 test "q on a walk asks first, and only y, n and Escape answer" {
   var player = Player(seed: 3, week: 8)
   walking = player.press("cc")
-  expect card_text(walking).contains("47%, 43%, 43%, 42%, 41%")
+  expect box_text(walking).contains("47%, 43%, 43%, 42%, 41%")
 
   asking = player.press("q")
   expect not player.session.has_quit() and asking.contains(quit_question)
@@ -895,7 +779,7 @@ test "q asks on any screen, and nothing that's pressed then changes the season o
 const too_late = "It's too late to ripen a cluster."
 
 test "a late side shoot warns on a walk, until it's thinned to stop short of its cluster" {
-  said = card_text(Player(seed: 3, week: 19).press(left.repeat(3)))
+  said = box_text(Player(seed: 3, week: 19).press(left.repeat(3)))
   expect said.contains("It's waiting.") and said.contains(too_late)
 
   thinned = Player(seed: 3, week: 19).press(left.repeat(3) + "t")
@@ -903,18 +787,18 @@ test "a late side shoot warns on a walk, until it's thinned to stop short of its
 }
 
 test "a side shoot's warning goes by how far it has grown" {
-  nearly_there = card_text(Player(seed: 3, week: 19).press(left.repeat(11)))
+  nearly_there = box_text(Player(seed: 3, week: 19).press(left.repeat(11)))
   expect nearly_there.contains("2 leaves and 0 tomatoes") and not nearly_there.contains(too_late)
 
-  bare = card_text(Player(seed: 3, week: 20).press(left.repeat(6)))
+  bare = box_text(Player(seed: 3, week: 20).press(left.repeat(6)))
   expect bare.contains("Not waiting. It carries 0 leaves") and bare.contains(too_late)
 
-  bearing = card_text(Player(seed: 3, week: 20).press(left.repeat(14)))
+  bearing = box_text(Player(seed: 3, week: 20).press(left.repeat(14)))
   expect bearing.contains("and 6 tomatoes") and not bearing.contains(too_late)
 }
 
 test "a side shoot that goes short comes to warn, and its cuts still fit" {
-  in_time = card_text(Player(seed: 5, week: 18).press(left.repeat(5)))
+  in_time = box_text(Player(seed: 5, week: 18).press(left.repeat(5)))
   expect in_time.contains("It carries 1 leaf") and not in_time.contains(too_late)
 
   screen = Player(seed: 5, week: 19).press(left.repeat(7))
@@ -956,7 +840,7 @@ test "a late cluster's total is what it would draw in the weeks that are left" {
     (20, "k".repeat(5), "keep 6, for 600 sugar in all"),
   )
 
-  said = card_text(Player(seed: 3, week: week).press(keys))
+  said = box_text(Player(seed: 3, week: week).press(keys))
   expect said.contains(total) and said.contains("can't ripen") == (week > 20)
 }
 
@@ -967,12 +851,12 @@ test "a cluster in the last week counts just that week" {
 test "a late side shoot counts only the weeks that the season has" {
   (seed, week, keeps, span) =
     each((3, 23, 7, "4 weeks"), (1, 24, 5, "3 weeks"), (0, 25, 8, "2 weeks"), (5, 26, 11, "1 week"))
-  expect card_text(Player(u32(seed), week).press("k".repeat(keeps)))
+  expect box_text(Player(u32(seed), week).press("k".repeat(keeps)))
     .starts_with("It needs 40 sugar a week for {span}. It's too late for it to ripen a cluster.")
 }
 
 test "a side shoot in the last week has every choice, and none promises a leaf" {
-  said = card_text(Player(seed: 5, week: 26).press("k".repeat(11)))
+  said = box_text(Player(seed: 5, week: 26).press("k".repeat(11)))
   expect ["k keep", "t thin", "p pinch"].all(choice => said.contains(choice))
   expect not said.contains("leaf") and not said.contains("leaves")
 }
@@ -982,7 +866,7 @@ test "any side shoot's question counts the weeks it would draw, and offers only 
   for seed in 0..10 {
     play_at_random(u32(seed), (game, screen) => {
       if game.plant.question() is some(at) and game.plant.parts[at].organ is :shoot(_) {
-        (said, meals) = (card_text(screen), meals_at_best(game, at).filter(meal => meal > 0))
+        (said, meals) = (box_text(screen), meals_at_best(game, at).filter(meal => meal > 0))
         span = meals.size.with_noun("week", "weeks")
         expect meals.all(meal => said.starts_with("It needs {meal} sugar a week for {span}."))
 
@@ -1004,9 +888,9 @@ const not_money =
   "counts tomatoes, not money: a plus can earn less, as the price changes from week to week."
 
 test "topping in week 12 shows a plus, and the help says that a plus can earn less" {
-  expect card_text(Player(seed: 9, week: 12).press(left))
+  expect box_text(Player(seed: 9, week: 12).press(left))
     .ends_with("p pinch it to top the vine +2 sold")
-  expect help_text(Player(seed: 9, week: 12).press(left + "?")).contains(not_money)
+  expect box_text(Player(seed: 9, week: 12).press(left + "?")).contains(not_money)
 }
 
 test "wherever a figure shows, ? brings up the whole help, which says that it isn't money" {
@@ -1014,7 +898,7 @@ test "wherever a figure shows, ? brings up the whole help, which says that it is
     if player.state.shows_help or promise(screen, :pinch) is none { return }
 
     var trial = copy player
-    said = help_text(trial.press("?"))
+    said = box_text(trial.press("?"))
     expect said.starts_with(words.how_to_play.join(" ") + " escape back")
     expect said.contains(not_money)
   })

@@ -3,6 +3,7 @@
 import random
 import extra/term_ui as ui
 import /src/app { App }
+import /src/part { Choice }
 import /src/season { Season }
 import /src/view
 
@@ -12,6 +13,12 @@ pub const right = "\x1b[C"
 pub const left = "\x1b[D"
 pub const page_down = "\x1b[6~"
 pub const escape = "\x1b"
+
+pub table key_to(choice: Choice) -> Str {
+  :keep  => "k"
+  :thin  => "t"
+  :pinch => "p"
+}
 
 // Enter and Space, which keep everything, for this many weeks.
 pub fn wild(weeks: Size) -> Text { "\r ".repeat(weeks) }
