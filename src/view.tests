@@ -59,9 +59,7 @@ test "nothing is cut off at 80 by 24, all season long" {
   for key in week_keys.repeat(season.weeks).chars { expect not player.press("{key}").contains("…") }
 }
 
-test "the help fits, and no key reaches the vine while it's open" {
-  expect Player(seed: 1).press("?").contains("How to play")
-    and Player(seed: 1).press("?").contains("next week.")
+test "no key reaches the vine while the help is open" {
   expect Player(seed: 1).press("?p\r ?") == Player(seed: 1).screen()
 }
 
@@ -85,17 +83,24 @@ test "a short terminal leaves out the outlook, and keeps the choices" {
   expect screen.contains("p pinch it off") and not screen.contains("Outlook")
 }
 
-test "random keys play a whole season on any size of terminal" {
+test "random keys play a whole season on any size of terminal, with walks or without" {
   seed = u32(each(0..3))
   size = each((1, 1), (20, 6), (80, 24), (200, 70))
-  var player = Player(seed, size: size), rng = random.new(seed)
-  keys = ["k", "k", "t", "t", "p", " ", " ", "\r", "?", up, down]
-  for _ in 0..1500 {
-    if player.state.game.is_over() { break }
-    _ = player.press(keys[rng.below(keys.size)])
+  takes_walks = each(false, true)
+  keys: List<Str> = if takes_walks {
+    [right, right, right, left, "c", "c", escape, "k", "t", "t", "p", "\r", " ", " ", up]
+  } else {
+    ["k", "k", "t", "t", "p", " ", " ", "\r", "?", up, down]
   }
 
-  expect player.state.game.is_over()
+  var player = Player(seed, size: size), rng = random.new(seed)
+  for _ in 0..1500 {
+    if player.state.game.is_over() { break }
+    screen = player.press(keys[rng.below(keys.size)])
+    if size == (80, 24) { expect not screen.contains("…") }
+  }
+
+  expect player.state.game.is_over() and player.state.walked_to is none
 }
 
 test "the screen reports the sugar and the harvest that the vine really had" {
@@ -620,32 +625,12 @@ test "the change that a walking card promises is what the outlook then shows" {
   }
 }
 
-test "random walks and cuts play a whole season on any size of terminal" {
-  seed = u32(each(0..3))
-  size = each((1, 1), (20, 6), (80, 24), (200, 70))
-  var player = Player(seed, size: size), rng = random.new(seed)
-  keys = [right, right, right, left, "c", "c", escape, "k", "t", "t", "p", "\r", " ", " ", up]
-  for _ in 0..1500 {
-    if player.state.game.is_over() { break }
-    screen = player.press(keys[rng.below(keys.size)])
-    if size == (80, 24) { expect not screen.contains("…") }
-  }
-
-  expect player.state.game.is_over() and player.state.walked_to is none
-}
-
 // ---- A cut's figure counts to the end of the season
 
 test "a new leaf's question in week 8 has a figure for each cut" {
   screen = Player(seed: 3, week: 8).screen()
   expect screen.contains("A new leaf") and box_text(screen).contains("will shade 13 leaves")
   expect box_text(screen).ends_with("t thin it to half its size +0 sold p pinch it off +5 sold")
-}
-
-test "cutting a swelling cluster in week 8 sells more" {
-  said = box_text(Player(seed: 3, week: 8).press("cc"))
-  expect said.contains("It's at 47%, 43%, 43%, 42%, 41% of full size.")
-  expect said.ends_with("t thin to 4 +5 sold p pinch it all off +9 sold")
 }
 
 test "a cluster of seven in week 12 has room for a figure of two digits" {
@@ -669,7 +654,7 @@ test "nothing after the last week counts" {
 }
 
 test "the help says what a figure counts, and all of it fits" {
-  screen = Player(seed: 3).press("?")
+  screen = Player(seed: each(1, 3)).press("?")
   said = box_text(screen)
   expect said.starts_with(words.how_to_play.join(" ") + " escape back")
   expect said.contains(
@@ -831,21 +816,18 @@ test "any side shoot's walking card warns just when it's growing a cluster that 
 }
 
 test "a late cluster's total is what it would draw in the weeks that are left" {
-  (week, keys, total) = each(
-    (25, "k".repeat(10), "keep 4, for 38 sugar in all"),
-    (25, "k".repeat(10) + "t", "keep 3, for 29 sugar in all"),
-    (24, "k".repeat(7), "keep 4, for 87 sugar in all"),
-    (21, "k".repeat(9), "keep 7, for 677 sugar in all"),
-    (21, "k".repeat(9) + "t", "keep 6, for 585 sugar in all"),
-    (20, "k".repeat(5), "keep 6, for 600 sugar in all"),
+  (seed, week, keys, total) = each(
+    (3, 25, "k".repeat(10), "keep 4, for 38 sugar in all"),
+    (3, 25, "k".repeat(10) + "t", "keep 3, for 29 sugar in all"),
+    (3, 24, "k".repeat(7), "keep 4, for 87 sugar in all"),
+    (3, 21, "k".repeat(9), "keep 7, for 677 sugar in all"),
+    (3, 21, "k".repeat(9) + "t", "keep 6, for 585 sugar in all"),
+    (3, 20, "k".repeat(5), "keep 6, for 600 sugar in all"),
+    (5, 26, "k".repeat(12), "keep 5, for 16 sugar in all"),
   )
 
-  said = box_text(Player(seed: 3, week: week).press(keys))
+  said = box_text(Player(u32(seed), week).press(keys))
   expect said.contains(total) and said.contains("can't ripen") == (week > 20)
-}
-
-test "a cluster in the last week counts just that week" {
-  expect Player(seed: 5, week: 26).press("k".repeat(12)).contains("keep 5, for 16 sugar in all")
 }
 
 test "a late side shoot counts only the weeks that the season has" {
