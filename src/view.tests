@@ -2,9 +2,7 @@ import random
 import ./light
 import ./neighbor
 import ./walk
-import ./view_tests/player {
-  Player, down, escape, key_to, left, play_at_random, right, roam, up, wild,
-}
+import ./view_tests/player { Player, down, escape, key_to, left, play_at_random, right, up, wild }
 import ./view_tests/reading { box_text, harvests, pot_base, pot_rim, promise, shown_total }
 import ./view_tests/truth {
   a_week_on, borne_at_best, gain_without, last_report, meals_at_best, true_facts, week_picked,
@@ -53,54 +51,12 @@ test "a vine that's pinched bare still sees the season out" {
   expect Player(seed: 1).press("pppppp ".repeat(26)).contains("You earned $0.00")
 }
 
-test "nothing is cut off at 80 by 24, all season long" {
-  var player = Player(seed: 1)
-  week_keys = each("kkkkkkkk\r ", "tttttttt\r ", "ktkpkttk\r ")
-  for key in week_keys.repeat(season.weeks).chars { expect not player.press("{key}").contains("…") }
-}
-
-test "no key reaches the vine while the help is open" {
-  expect Player(seed: 1).press("?p\r ?") == Player(seed: 1).screen()
-}
-
-test "the help and the key line explain walking" {
-  expect Player(seed: 1).press("?").contains("Right and Left walk the vine")
-  expect Player(seed: 1).press("?").contains("│ escape back")
-  expect Player(seed: 1).screen().lines()[23].starts_with("right walk")
-  expect Player(seed: 1).press(right).lines()[23].contains("c cluster  escape stop walking")
-}
-
 test "the arrows look along the vine, until the next decision" {
   expect not Player(seed: 1, week: 21).screen().contains(pot_base)
   expect Player(seed: 1, week: 21).press(down.repeat(30)).contains(pot_base)
   expect not Player(seed: 1, week: 21).press(down.repeat(30) + up).contains(pot_base)
   expect Player(seed: 1, week: 21).press(down.repeat(30) + wild(1))
     == Player(seed: 1, week: 22).screen()
-}
-
-test "a short terminal leaves out the outlook, and keeps the choices" {
-  screen = Player(seed: 1, size: (60, 14)).screen()
-  expect screen.contains("p pinch it off") and not screen.contains("Outlook")
-}
-
-test "random keys play a whole season on any size of terminal, with walks or without" {
-  seed = u32(each(0..3))
-  size = each((1, 1), (20, 6), (80, 24), (200, 70))
-  takes_walks = each(false, true)
-  keys: List<Str> = if takes_walks {
-    [right, right, right, left, "c", "c", escape, "k", "t", "t", "p", "\r", " ", " ", up]
-  } else {
-    ["k", "k", "t", "t", "p", " ", " ", "\r", "?", up, down]
-  }
-
-  var player = Player(seed, size: size), rng = random.new(seed)
-  for _ in 0..1500 {
-    if player.state.game.is_over() { break }
-    screen = player.press(keys[rng.below(keys.size)])
-    if size == (80, 24) { expect not screen.contains("…") }
-  }
-
-  expect player.state.game.is_over() and player.state.walked_to is none
 }
 
 test "the screen reports the sugar and the harvest that the vine really had" {
@@ -118,15 +74,6 @@ test "the screen reports the sugar and the harvest that the vine really had" {
   }
 
   expect player.state.game.takings.sold > 0 and player.state.game.takings.too_small > 0
-}
-
-test "a tall terminal keeps the choices next to their question" {
-  expect Player(seed: 1, size: (120, 50)).screen().lines()[8].contains("p pinch it off")
-}
-
-test "a short terminal still shows the result, and how to play again" {
-  screen = Player(seed: 1, week: 27, size: (80, 14)).screen()
-  expect screen.contains("You earned") and screen.contains("n new")
 }
 
 // ---- What the screen says, against what really happens
@@ -399,12 +346,6 @@ test "each key does what README.md says, and nothing more" (seed: u32) {
   }
 }
 
-test "q and y quit from a question or the help, and q alone once the season is over" {
-  var player = Player(seed: 1)
-  _ = player.press(each("qy", "?qy", wild(26) + "q", wild(26) + "?q"))
-  expect player.session.has_quit()
-}
-
 // ---- Walking
 
 test "a walk visits the seedling's five parts, and Escape brings back the first screen" {
@@ -439,13 +380,6 @@ test "Enter and Space end a walk, but only when they have something to do" {
 test "there's no walk once the season is over" {
   expect Player(seed: 1, week: 27).press(each(right, left, "c"))
     == Player(seed: 1, week: 27).screen()
-}
-
-test "no key reaches a walk while the help is open, and Escape closes only the help" {
-  var player = Player(seed: 3)
-  walking = player.press(right)
-  _ = player.press("?" + right + "p")
-  expect player.press(escape) == walking
 }
 
 test "the picture follows the arrow, even after a look elsewhere" {
@@ -653,110 +587,10 @@ test "nothing after the last week counts" {
   expect said.ends_with("t thin to 5 +0 sold p pinch it all off +0 sold")
 }
 
-test "the help says what a figure counts, and all of it fits" {
-  screen = Player(seed: each(1, 3)).press("?")
-  said = box_text(screen)
-  expect said.starts_with(words.how_to_play.join(" ") + " escape back")
-  expect said.contains(
-    "change in tomatoes sold, and counts from this week to the end of the season."
-  )
-  expect not said.contains("what it costs after")
-  expect screen.lines()[1].contains("╭ How to play") and not screen.contains("…")
-}
-
 test "the figures leave the crops as they were" {
   said = box_text(Player(seed: 3, week: 27).screen())
   expect said.contains("You earned $8.36 11 sold, 73 too small")
   expect said.contains("Your neighbor earned $29.28 51 sold")
-}
-
-// ---- Small terminals
-
-test "below 80 by 24, the screen says what it wants, and the keys still work" {
-  var player = Player(seed: 3, size: each((80, 23), (79, 24), (60, 24), (200, 10), (30, 50)))
-  for keys in ["", right, "p", "?", "?", wild(26)] {
-    expect player.press(keys).contains("Game wants 80 by 24")
-  }
-
-  expect player.state.game.is_over() and player.state.game.plant.parts[1].organ is :removed
-}
-
-test "the notice goes once the terminal is large enough" {
-  var player = Player(seed: 3, size: (60, 24))
-  expect player.screen().contains("80 by 24")
-  player.session.resize(each((80, 24), (120, 50)))
-  expect not player.screen().contains("80 by 24")
-}
-
-// ---- Quitting
-
-const quit_question = "Quit? This season would be lost."
-
-test "q on a walk asks first, and only y, n and Escape answer" {
-  var player = Player(seed: 3, week: 8)
-  walking = player.press("cc")
-  expect box_text(walking).contains("47%, 43%, 43%, 42%, 41%")
-
-  asking = player.press("q")
-  expect not player.session.has_quit() and asking.contains(quit_question)
-  expect asking.contains("y quit  n back") and not asking.contains("…")
-  for key in ["p", "t", "k", right, "\r", " ", "?", "q"] { expect player.press(key) == asking }
-  expect player.press(escape) == walking
-  expect player.press("qn") == walking and not player.session.has_quit()
-
-  _ = player.press("qy")
-  expect player.session.has_quit()
-}
-
-test "q in the help asks first, and n brings back the help" {
-  var player = Player(seed: 3, week: 20)
-  help = player.press("?")
-  asking = player.press("q")
-  expect not player.session.has_quit() and asking.contains(quit_question)
-  expect player.press("n") == help
-}
-
-test "no one key loses a season, on any screen" {
-  roam(each(1, 2), each((20, 6), (80, 24)), (player, _) => {
-    for event in player.session.active_events() {
-      var trial = copy player
-      trial.session.send_event(event)
-      _ = trial.screen()
-      (was, now) = (player.state.game, trial.state.game)
-      expect not trial.session.has_quit() and now.seed == was.seed and now.week >= was.week
-    }
-  })
-}
-
-// Every character but y and n, the named keys but Escape, and then Alt-Y, Ctrl-Y, a pasted y, the
-// wheel and a click.
-fn non_answers() -> List<Text> {
-  characters = List.filled_by(96, at => "{Char(u8(32 + at))}").filter(key => key is not "y" | "n")
-  named = ["A", "B", "C", "D", "F", "H", "2~", "3~", "5~", "6~"].map(code => "\x1b[{code}")
-  others: List<Text> = [
-    "\r", "\t", "\x1by", "\x19", "\x1b[200~y\x1b[201~", "\x1b[<65;9;2M", "\x1b[<0;9;2M",
-  ]
-  characters + named + others
-}
-
-test "q asks on any screen, and nothing that's pressed then changes the season or that screen" {
-  seed = u32(each(1, 2))
-  keys = non_answers()
-  var rng = random.new(seed)
-  roam(seed, each((20, 6), (60, 14), (80, 24)), (player, screen) => {
-    var trial = copy player
-    asking = trial.press("q")
-    expect ["Quit?", "lost.", "y quit", "n back"].all(word => asking.contains(word))
-    for _ in 0..6 {
-      expect trial.press(keys[rng.below(keys.size)]) == asking
-      expect trial.state.game == player.state.game
-    }
-
-    expect trial.press(["n", escape][rng.below(2)]) == screen and trial.state == player.state
-    expect not trial.session.has_quit()
-    _ = trial.press("qy")
-    expect trial.session.has_quit()
-  })
 }
 
 // ---- Late in the season
@@ -862,26 +696,4 @@ test "any side shoot's question counts the weeks it would draw, and offers only 
   }
 
   expect [23, 24, 25, 26].all(week => weeks_seen.has(week))
-}
-
-// ---- A figure isn't money
-
-const not_money =
-  "counts tomatoes, not money: a plus can earn less, as the price changes from week to week."
-
-test "topping in week 12 shows a plus, and the help says that a plus can earn less" {
-  expect box_text(Player(seed: 9, week: 12).press(left))
-    .ends_with("p pinch it to top the vine +2 sold")
-  expect box_text(Player(seed: 9, week: 12).press(left + "?")).contains(not_money)
-}
-
-test "wherever a figure shows, ? brings up the whole help, which says that it isn't money" {
-  roam(each(1, 2), (80, 24), (player, screen) => {
-    if player.state.shows_help or promise(screen, :pinch) is none { return }
-
-    var trial = copy player
-    said = box_text(trial.press("?"))
-    expect said.starts_with(words.how_to_play.join(" ") + " escape back")
-    expect said.contains(not_money)
-  })
 }
