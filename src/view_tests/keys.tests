@@ -1,0 +1,57 @@
+// The keys that answer questions, pass the weeks and start again.
+import random
+import /src/season { Season }
+import ./player { Player, wild }
+
+test "each kind of part comes up in turn" {
+  expect Player(seed: 1).screen().contains("A new leaf")
+  expect Player(seed: 1).press("k").contains("A side shoot")
+  expect Player(seed: 1).press("kp").contains("Nothing more to decide")
+  expect Player(seed: 1).press("kp k").contains("A cluster of")
+  expect Player(seed: 1, week: 6).screen().contains("An aging leaf")
+}
+
+test "space does nothing while a decision is waiting" {
+  expect Player(seed: 1).press("k ").contains("Week 1 of 26")
+  expect Player(seed: 1).press("kk ").contains("Week 2 of 26")
+}
+
+test "a cluster's last flower can't be thinned" {
+  screen = Player(seed: 1).press("kp k" + "t".repeat(9))
+  expect screen.contains("A cluster of 1 flower ") and not screen.contains("t thin")
+}
+
+test "a vine that's pinched bare still sees the season out" {
+  expect Player(seed: 1).press("pppppp ".repeat(26)).contains("You earned $0.00")
+}
+
+test "n plants a new vine only once the season is over" {
+  expect Player(seed: 1, week: 4).press("n").contains("Week 4 of 26")
+  expect Player(seed: 1, week: 27).screen().contains("The season is over")
+  expect Player(seed: 1, week: 27).press("n").contains("Week 1 of 26")
+}
+
+test "r replays the same season, and n doesn't" {
+  expect Player(seed: 1, week: 27).press("r" + wild(26)) == Player(seed: 1, week: 27).screen()
+  expect Player(seed: 1, week: 27).press("n" + wild(26)).contains("The seed was 2.")
+}
+
+test "each key does what README.md says, and nothing more" (seed: u32) {
+  var player = Player(seed, size: (60, 14))
+  var model = Season.new(seed), rng = random.new(seed)
+  keys = "kkttp\r  rnx".char_list()
+  while not model.is_over() {
+    key = keys[rng.below(keys.size)]
+    match key {
+      'k' => model.decide(:keep)
+      't' => model.decide(:thin)
+      'p' => model.decide(:pinch)
+      '\r' => model.keep_the_rest()
+      ' ' => model.pass_week()
+      else => {}
+    }
+
+    _ = player.press("{key}")
+    expect player.state.game == model
+  }
+}
