@@ -1,6 +1,6 @@
 // Types into the built program, PROGRAM, on a terminal of its own, and checks what it draws.
 //
-// It takes a walk, plays one season through and quits. Whole screens are tested in src/view.tests.
+// It takes a walk, plays one season through and quits. Whole screens are tested in src/view_tests.
 import exec
 import net
 import settings

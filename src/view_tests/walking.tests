@@ -1,17 +1,12 @@
+// Walking the vine, and keeping or cutting its parts on the way.
 import random
-import ./walk
-import ./view_tests/player { Player, down, escape, left, right, up, wild }
-import ./view_tests/reading { box_text, harvests, pot_base, pot_rim, promise }
+import /src/market { Sale }
+import /src/part
+import /src/walk
+import ./player { Player, escape, left, right, wild }
+import ./reading { box_text, harvests, promise }
 
-test "the arrows look along the vine, until the next decision" {
-  expect not Player(seed: 1, week: 21).screen().contains(pot_base)
-  expect Player(seed: 1, week: 21).press(down.repeat(30)).contains(pot_base)
-  expect not Player(seed: 1, week: 21).press(down.repeat(30) + up).contains(pot_base)
-  expect Player(seed: 1, week: 21).press(down.repeat(30) + wild(1))
-    == Player(seed: 1, week: 22).screen()
-}
-
-// ---- Walking
+// ---- Where a walk goes, and what ends it
 
 test "a walk visits the seedling's five parts, and Escape brings back the first screen" {
   var player = Player(seed: 3)
@@ -47,12 +42,12 @@ test "there's no walk once the season is over" {
     == Player(seed: 1, week: 27).screen()
 }
 
-test "the picture follows the arrow, even after a look elsewhere" {
-  at_the_foot = Player(seed: 1, week: 21).press(right)
-  expect at_the_foot.contains(pot_rim)
-  expect not Player(seed: 1, week: 21).press(left).contains(pot_rim)
-  expect Player(seed: 1, week: 21).press(right + up) != at_the_foot
-  expect Player(seed: 1, week: 21).press(right + right + up + left) == at_the_foot
+test "a vine that's topped and bare has no walk, and still sees the season out" {
+  var player = Player(seed: 3)
+  bare = player.press(right + "ppppp")
+  expect bare.contains("Nothing more to decide") and bare.contains("Outlook")
+  for key in [right, left, "c"] { expect player.press(key) == bare }
+  expect player.press(" ".repeat(26)).contains("You earned $0.00")
 }
 
 test "a season with walks but no cuts goes just as one without" {
@@ -66,7 +61,19 @@ test "a season with walks but no cuts goes just as one without" {
   }
 }
 
-// ---- Cutting on a walk
+// ---- Choices on a walk
+
+test "on a waiting part, a key answers its question" {
+  key = each("k", "t", "p")
+  expect Player(seed: 1).press(right.repeat(3) + key + escape) == Player(seed: 1).press(key)
+  expect Player(seed: 1).press(right.repeat(4) + key + escape).contains("A new leaf")
+  expect Player(seed: 1).press("kp k" + "c" + key + escape) == Player(seed: 1).press("kp k" + key)
+}
+
+test "on any other part, k just walks on" {
+  expect Player(seed: 1).press(right + "k") == Player(seed: 1).press(right + right)
+  expect Player(seed: 1).press(left + "k") == Player(seed: 1).screen()
+}
 
 test "a swelling cluster can be thinned, and the arrow stays" {
   var player = Player(seed: 3, week: 8)
@@ -112,25 +119,6 @@ test "a finished side shoot goes with everything on it" {
   expect player.press(" ").contains("2,810 made = 2,725 used + 85 stored")
 }
 
-test "pinching the tip tops the vine, and ends the walk" {
-  var player = Player(seed: 3, week: 8)
-  screen = player.press("\r" + left)
-  expect screen.contains("Walking: the tip") and player.press("t") == screen
-  expect promise(screen, :thin) is none and promise(screen, :pinch) == -16
-  topped = player.press("p")
-  expect topped.contains("Nothing more to decide") and topped.contains("╳")
-
-  on_the_stem = player.state.game.plant.parts.count(one => one.parent == part.main_stem)
-  expect player.press(" ").contains("2,966 made = 2,809 used + 157 stored")
-  for title in ["An aging leaf", "A new leaf", "A new leaf", "Nothing more to decide"] {
-    expect player.screen().contains(title)
-    _ = player.press("k")
-  }
-
-  expect player.press(wild(18)).contains("The season is over")
-  expect player.state.game.plant.parts.count(one => one.parent == part.main_stem) == on_the_stem
-}
-
 test "a growing side shoot takes its waiting leaf with it" {
   var player = Player(seed: 3, week: 4)
   screen = player.press(right.repeat(4))
@@ -153,22 +141,21 @@ test "a growing side shoot that's thinned stops where it is" {
   expect borne.size == 2 and borne.all(one => one.organ is :leaf(_))
 }
 
-test "on a waiting part, a key answers its question" {
-  key = each("k", "t", "p")
-  expect Player(seed: 1).press(right.repeat(3) + key + escape) == Player(seed: 1).press(key)
-  expect Player(seed: 1).press(right.repeat(4) + key + escape).contains("A new leaf")
-  expect Player(seed: 1).press("kp k" + "c" + key + escape) == Player(seed: 1).press("kp k" + key)
-}
+test "pinching the tip tops the vine, and ends the walk" {
+  var player = Player(seed: 3, week: 8)
+  screen = player.press("\r" + left)
+  expect screen.contains("Walking: the tip") and player.press("t") == screen
+  expect promise(screen, :thin) is none and promise(screen, :pinch) == -16
+  topped = player.press("p")
+  expect topped.contains("Nothing more to decide") and topped.contains("╳")
 
-test "on any other part, k just walks on" {
-  expect Player(seed: 1).press(right + "k") == Player(seed: 1).press(right + right)
-  expect Player(seed: 1).press(left + "k") == Player(seed: 1).screen()
-}
+  on_the_stem = player.state.game.plant.parts.count(one => one.parent == part.main_stem)
+  expect player.press(" ").contains("2,966 made = 2,809 used + 157 stored")
+  for title in ["An aging leaf", "A new leaf", "A new leaf", "Nothing more to decide"] {
+    expect player.screen().contains(title)
+    _ = player.press("k")
+  }
 
-test "a vine that's topped and bare has no walk, and still sees the season out" {
-  var player = Player(seed: 3)
-  bare = player.press(right + "ppppp")
-  expect bare.contains("Nothing more to decide") and bare.contains("Outlook")
-  for key in [right, left, "c"] { expect player.press(key) == bare }
-  expect player.press(" ".repeat(26)).contains("You earned $0.00")
+  expect player.press(wild(18)).contains("The season is over")
+  expect player.state.game.plant.parts.count(one => one.parent == part.main_stem) == on_the_stem
 }
