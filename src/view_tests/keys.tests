@@ -1,7 +1,7 @@
 // The keys that answer questions, pass the weeks and start again.
 import random
 import /src/season { Season }
-import ./player { Player, wild }
+import ./player { Player, escape, wild }
 
 test "each kind of part comes up in turn" {
   expect Player(seed: 1).screen().contains("A new leaf")
@@ -34,6 +34,26 @@ test "n plants a new vine only once the season is over" {
 test "r replays the same season, and n doesn't" {
   expect Player(seed: 1, week: 27).press("r" + wild(26)) == Player(seed: 1, week: 27).screen()
   expect Player(seed: 1, week: 27).press("n" + wild(26)).contains("The seed was 2.")
+}
+
+test "seed 0 comes after the largest, and r and n wait until the help is closed" {
+  var player = Player(seed: 4_294_967_295, week: 27)
+  ending = player.screen()
+  expect ending.contains("The seed was 4294967295.")
+
+  help = player.press("?")
+  for key in ["r", "n"] { expect player.press(key) == help }
+  expect player.press(escape) == ending
+
+  next = player.press("n" + wild(26))
+  expect next.contains("The seed was 0.") and next == Player(seed: 0, week: 27).screen()
+}
+
+test "capitals, y and pasted text do nothing" {
+  var player = Player(seed: 3)
+  (screen, state) = (player.screen(), copy player.state)
+  expect player.press(each("K", "T", "P", "C", "Q", "y", "\x1b[200~ppppqy\x1b[201~")) == screen
+  expect player.state == state and not player.session.has_quit()
 }
 
 test "each key does what README.md says, and nothing more" (seed: u32) {

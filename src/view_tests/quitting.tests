@@ -1,6 +1,6 @@
 // Quitting, and the question that q asks first.
 import random
-import ./player { Player, escape, right, roam, wild }
+import ./player { Player, escape, page_down, right, roam, wild }
 import ./reading { box_text }
 
 const quit_question = "Quit? This season would be lost."
@@ -76,4 +76,15 @@ test "q asks on any screen, and nothing that's pressed then changes the season o
     _ = trial.press("qy")
     expect trial.session.has_quit()
   })
+}
+
+test "the question scrolls on a tiny terminal, and is whole once that's resized" {
+  var player = Player(seed: 3, size: (14, 4))
+  expect player.press("q").contains("Quit? This")
+  expect player.press(page_down.repeat(3)).contains("y quit")
+
+  player.session.resize((80, 24))
+  asking = player.screen()
+  expect asking.contains(quit_question) and asking.contains("y quit  n back")
+  expect player.press("n") == Player(seed: 3).screen()
 }

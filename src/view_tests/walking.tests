@@ -4,7 +4,7 @@ import /src/market { Sale }
 import /src/part
 import /src/walk
 import ./player { Player, escape, left, right, wild }
-import ./reading { box_text, harvests, promise }
+import ./reading { box_text, harvests, promise, shown_total }
 
 // ---- Where a walk goes, and what ends it
 
@@ -73,6 +73,18 @@ test "on a waiting part, a key answers its question" {
 test "on any other part, k just walks on" {
   expect Player(seed: 1).press(right + "k") == Player(seed: 1).press(right + right)
   expect Player(seed: 1).press(left + "k") == Player(seed: 1).screen()
+}
+
+test "a leaf can be thinned five times, and no more" {
+  var player = Player(seed: 3)
+  steps = [(right, 12, 47), ("t", 6, 23), ("t", 3, 11), ("t", 2, 5), ("t", 1, 2), ("t", 1, 1)]
+  for (key, need, made) in steps {
+    said = box_text(player.press(key))
+    expect said.starts_with("Needs {need} this week.") and said.contains("it makes {made} sugar.")
+  }
+
+  smallest = player.screen()
+  expect promise(smallest, :thin) is none and player.press("t") == smallest
 }
 
 test "a swelling cluster can be thinned, and the arrow stays" {
@@ -158,4 +170,15 @@ test "pinching the tip tops the vine, and ends the walk" {
 
   expect player.press(wild(18)).contains("The season is over")
   expect player.state.game.plant.parts.count(one => one.parent == part.main_stem) == on_the_stem
+}
+
+test "once topping has ended a walk, the next key answers the question that comes up" {
+  var player = Player(seed: 3, week: 8)
+  at_the_tip = player.press(left)
+  expect at_the_tip.contains("Walking: the tip") and shown_total(at_the_tip) == 49
+
+  topped = player.press("p")
+  expect topped.contains("╳") and topped.contains("A new leaf") and shown_total(topped) == 33
+  expect player.press("p").contains("A side shoot")
+  expect player.press(wild(1)).contains("2,972 made = 2,794 used + 178 stored")
 }
