@@ -19,7 +19,7 @@ test "a leaf is shaded from above, and most in its own lane" {
 
 test "pinching a leaf lets the light through" {
   var above = leaf_at(:middle, 6)
-  above.decide(:pinch)
+  above.tend(:pinch)
   expect made_beside([above]) == 120
 }
 

@@ -17,7 +17,7 @@ pub fn untended_takings(seed: u32) -> Sale { play(seed, (_, _) => :keep) }
 fn play(seed: u32, choose: fn(Season, Part) -> Choice) -> Sale {
   var game = Season.new(seed)
   while not game.is_over() {
-    while game.plant.question() is some(at) { game.decide(choose(game, game.plant.parts[at])) }
+    while game.plant.question() is some(at) { game.tend(at, choose(game, game.plant.parts[at])) }
     game.pass_week()
   }
 

@@ -72,7 +72,7 @@ fn grow_on(take plant: Vine, first_week: Size, skies: [Sky]) -> List<Forecast> {
     })
 
     while plant.question() is some(at) {
-      plant.decide(neighbor.rule_of_thumb(plant.parts[at], week + 1))
+      plant.tend(at, neighbor.rule_of_thumb(plant.parts[at], week + 1))
     }
   }
 

@@ -1,3 +1,4 @@
+import ./helpers { asked }
 import ./walk
 
 fn wild_until(seed: u32, week: Size) -> Season {
@@ -27,7 +28,7 @@ fn check_forecasts(take game: Season, count: Size) {
     expect ahead.supply == stored + news.report.made.sum()
     expect ahead.needs == news.report.needs and ahead.sale == news.sale
     while game.plant.question() is some(at) {
-      game.decide(neighbor.rule_of_thumb(game.plant.parts[at], game.week))
+      game.tend(at, neighbor.rule_of_thumb(game.plant.parts[at], game.week))
     }
   }
 }
@@ -51,11 +52,11 @@ test "the later weeks come true too, if they're fair" {
 
 test "it shows today's flowers drawing hardest four weeks from now" {
   var game = Season.new(1)
-  game.decide(:keep)
-  game.decide(:pinch)
+  game.tend(asked(game.plant), :keep)
+  game.tend(asked(game.plant), :pinch)
   game.pass_week()
-  game.decide(:keep)
-  at = game.plant.question() else panic("the cluster is still waiting")
+  game.tend(asked(game.plant), :keep)
+  at = asked(game.plant)
   expect game.plant.parts[at].organ is :cluster(_)
   expect forecasts(game).max_by(ahead => ahead.needs[at])?.week == 6
 }
@@ -70,7 +71,8 @@ fn sold_by_the_end(game: Season) -> Int {
   for week in game.week..=26 {
     while plant.question() is some(at) {
       is_on_it_now = week == game.week
-      plant.decide(if is_on_it_now { :keep } else { neighbor.rule_of_thumb(plant.parts[at], week) })
+      choice = if is_on_it_now { :keep } else { neighbor.rule_of_thumb(plant.parts[at], week) }
+      plant.tend(at, choice)
     }
 
     sky = if week <= game.week + 1 { game.sky(week) } else { :fair }
@@ -109,7 +111,7 @@ test "what's left to sell comes true, if the later weeks are fair" {
   while not game.is_over() {
     game.pass_week()
     while game.plant.question() is some(at) {
-      game.decide(neighbor.rule_of_thumb(game.plant.parts[at], game.week))
+      game.tend(at, neighbor.rule_of_thumb(game.plant.parts[at], game.week))
     }
   }
 

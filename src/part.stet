@@ -248,7 +248,7 @@ spec fn is_thinned(before: Organ, after: Organ) -> Bool {
 
 // A cluster is thinned one flower at a time, so one that's undecided stays so until it's kept or
 // pinched.
-pub fn Part.decide(edit self, choice: Choice) {
+pub fn Part.tend(edit self, choice: Choice) {
   claim is_outcome(old self, choice, self)
 
   if choice is :thin and not @can_thin() { return }

@@ -87,7 +87,7 @@ test "a leaf comes up again at 8 weeks old, and every 4 after that" {
 
 test "a thinned leaf grows to half the size" {
   var leaf = new_part(:leaf(Leaf {}))
-  leaf.decide(:thin)
+  leaf.tend(:thin)
   expect not leaf.is_undecided
   _ = leaf.live(3, 100)
   expect leaf.organ == :leaf(Leaf { size: 20, max_size: 20 })
@@ -96,7 +96,7 @@ test "a thinned leaf grows to half the size" {
 test "a thinned shoot stops at one node" {
   var kept = new_part(:shoot(Shoot { max_nodes: 4 }))
   var thinned = copy kept
-  thinned.decide(:thin)
+  thinned.tend(:thin)
   expect kept.live(5, 100) == [40, 40, 40, 40, 0]
   expect thinned.live(3, 100) == [40, 0, 0]
 }
@@ -104,7 +104,7 @@ test "a thinned shoot stops at one node" {
 test "a cluster is thinned a flower at a time, down to one" {
   var cluster = new_part(:cluster(Cluster.new(3)))
   for flowers in [2, 1, 1] {
-    cluster.decide(:thin)
+    cluster.tend(:thin)
     expect cluster.tomatoes().size == flowers and cluster.is_undecided
   }
 }
@@ -112,13 +112,13 @@ test "a cluster is thinned a flower at a time, down to one" {
 test "a growing shoot stops at the nodes that it has, even partway to another" {
   var shoot = new_part(:shoot(Shoot { eaten: each(40..160), max_nodes: 4 }))
   expect shoot.need() > 0 and shoot.can_thin()
-  shoot.decide(:thin)
+  shoot.tend(:thin)
   expect shoot.need() == 0 and not shoot.can_thin()
 }
 
 test "a shoot that's thinned short of its first node grows on to it" {
   var shoot = new_part(:shoot(Shoot { eaten: 25, max_nodes: 4 }))
-  shoot.decide(:thin)
+  shoot.tend(:thin)
   expect not shoot.can_thin()
   expect shoot.live(2, 100) == [15, 0]
 }
@@ -129,7 +129,7 @@ test "thinning a swelling cluster takes its tip tomato, and raises no question" 
   var cluster = new_part(:cluster(Cluster.new(4)))
   _ = cluster.live(4, 100)
   expect cluster.tomatoes() == [47, 43, 43, 42]
-  cluster.decide(:thin)
+  cluster.tend(:thin)
   expect cluster.tomatoes() == [47, 43, 43] and not cluster.is_undecided
 }
 
@@ -137,7 +137,7 @@ test "a leaf can be halved again and again, and still comes up at its usual age"
   var leaf = new_part(:leaf(Leaf {}))
   _ = leaf.live(7, 100)
   for size in [20, 10, 5, 2, 1, 1] {
-    leaf.decide(:thin)
+    leaf.tend(:thin)
     expect leaf.organ == :leaf(Leaf { size, max_size: size }) and not leaf.is_undecided
   }
 

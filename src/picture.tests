@@ -1,3 +1,4 @@
+import ./helpers { asked }
 import ./season { Season }
 import ./walk
 
@@ -16,8 +17,11 @@ fn pointing_at(plant: Vine, arrow: Size?, rows: Size) -> Text {
 fn wild_vines() -> List<Vine> {
   var game = Season.new(3), vines = List<Vine>()
   while not game.is_over() {
-    if game.plant.question() is not none { vines.push(game.plant) }
-    game.decide(:keep)
+    if game.plant.question() is some(at) {
+      vines.push(game.plant)
+      game.tend(at, :keep)
+    }
+
     game.pass_week()
   }
 
@@ -33,7 +37,7 @@ test "the part that's being decided is always in view" {
 
 test "the arrow is level with the part that's being decided, and points in from its side" {
   for plant in wild_vines() {
-    subject = plant.parts[plant.question() else panic("each of these vines has a question")]
+    subject = plant.parts[asked(plant)]
     line = drawn(plant, 80).lines()[80 - pot.size - 2 * subject.place.height].char_list()
     if joint_of(subject).is_left {
       expect line[..columns / 2].has('►')
@@ -55,7 +59,7 @@ test "every flower and tomato is drawn, and none hides another" {
 test "a kept, a thinned and a pinched leaf look different" {
   screens = part.Choice.all.map(choice => {
     var plant = Vine.new()
-    plant.decide(choice)
+    plant.tend(asked(plant), choice)
     drawn(plant, 20)
   })
 

@@ -59,19 +59,14 @@ pub fn Season.sky(self, week: Size) -> Sky { luck(@seed, week).sky }
 
 pub fn Season.is_over(self) -> Bool { @week > weeks }
 
-pub fn Season.decide(edit self, choice: Choice) {
-  claim vine.is_answered(old @plant, choice, @plant)
-  claim identical(self, Season { ..old self, plant: @plant })
-  claim if choice is :pinch and (old @plant).question() is some(at) {
-    @plant.parts[at].organ is :removed
-  }
-
-  @plant.decide(choice)
-}
-
 pub fn Season.tend(edit self, at: Size, choice: Choice) {
   claim vine.is_tended(old @plant, at, choice, @plant)
   claim identical(self, Season { ..old self, plant: @plant })
+
+  // Answering a question changes no other part.
+  claim if (old @plant.parts)[at].is_undecided {
+    vine.are_others_unchanged(old @plant.parts, at, @plant.parts)
+  }
 
   @plant.tend(at, choice)
 }

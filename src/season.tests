@@ -1,3 +1,4 @@
+import ./helpers { asked }
 import ./neighbor
 import ./sugar { Sugar }
 
@@ -21,10 +22,10 @@ test "the days lengthen until midsummer, and shorten at the same pace" {
 
 test "a week waits for its decisions" {
   var game = Season.new(1)
-  game.decide(:keep)
+  game.tend(asked(game.plant), :keep)
   game.pass_week()
   expect game.week == 1
-  game.decide(:keep)
+  game.tend(asked(game.plant), :keep)
   game.pass_week()
   expect game.week == 2
 }
@@ -58,8 +59,9 @@ test "a full-size tomato earns nothing if its cluster isn't ripe when the season
       subject = game.plant.parts[at]
       is_just_too_late = subject.organ is :cluster(_) and game.week == 21
       to_one_flower = if subject.can_thin() { Choice.thin } else { :keep }
-      game.decide(
-        if is_just_too_late { to_one_flower } else { neighbor.rule_of_thumb(subject, game.week) }
+      game.tend(
+        at,
+        if is_just_too_late { to_one_flower } else { neighbor.rule_of_thumb(subject, game.week) },
       )
     }
 

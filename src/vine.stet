@@ -119,28 +119,6 @@ pub fn Vine.question(self) -> Size? {
   greenery else @parts.find_where(each => each.is_undecided)
 }
 
-// The choice is carried out on the part that was asked about, and nothing else changes.
-pub spec fn is_answered(before: Vine, choice: Choice, after: Vine) -> Bool {
-  after.ledger == before.ledger
-    and after.parts.size == before.parts.size
-    and every at, was in before.parts {
-      if before.question() == at {
-        part.is_outcome(was, choice, after.parts[at])
-      } else {
-        after.parts[at] == was
-      }
-    }
-}
-
-// Answers the current question, if there is one.
-pub fn Vine.decide(edit self, choice: Choice) {
-  claim is_answered(old self, choice, self)
-  claim @ledger == old @ledger
-  claim if choice is :pinch and (old self).question() is some(at) { @parts[at].organ is :removed }
-
-  if @question() is some(at) { @tend(at, choice) }
-}
-
 // The choice is carried out on the part at `target`. A side shoot that's pinched takes everything
 // on it too, and nothing else changes.
 pub spec fn is_tended(before: Vine, target: Int, choice: Choice, after: Vine) -> Bool {
@@ -157,15 +135,23 @@ pub spec fn is_tended(before: Vine, target: Int, choice: Choice, after: Vine) ->
     }
 }
 
+pub spec fn are_others_unchanged(before: [Part], target: Int, after: [Part]) -> Bool {
+  after.size == before.size and every at, was in before { at == target or after[at] == was }
+}
+
 // Keeps or cuts the part at `at`. If that part is waiting for a decision, this is its answer.
 pub fn Vine.tend(edit self, at: Size, choice: Choice) {
   require at < @parts.size
   claim is_tended(old self, at, choice, self)
 
-  @parts[at].decide(choice)
+  // Answering a question changes no other part, since nothing grows on a shoot that's still
+  // waiting.
+  claim if (old @parts)[at].is_undecided { are_others_unchanged(old @parts, at, @parts) }
+
+  @parts[at].tend(choice)
   if choice is :pinch and at != main_stem {
     for edit each in @parts {
-      if each.parent == at { each.decide(:pinch) }
+      if each.parent == at { each.tend(:pinch) }
     }
   }
 }

@@ -1,7 +1,8 @@
 import random
+import ./helpers { asked }
 
 fn Vine.answer_all(edit self, choice: Choice) {
-  while @question() is not none { @decide(choice) }
+  while @question() is some(at) { @tend(at, choice) }
 }
 
 fn Vine.grow_wild(edit self, weeks: Size, flowers: Size) -> List<Report> {
@@ -33,8 +34,8 @@ fn Vine.sketch(self, lane: part.Lane) -> Text {
 
 test "a seedling asks about its new leaf, and then its side shoot" {
   var vine = Vine.new()
-  vine.decide(:keep)
-  vine.decide(:pinch)
+  vine.tend(asked(vine), :keep)
+  vine.tend(asked(vine), :pinch)
   expect vine.question() is none
   expect vine.sketch(:middle) == "S0 L1 L2 L3" and vine.sketch(:right) == "x3"
 }
@@ -83,7 +84,7 @@ test "whatever is chosen, parts grow by their shares and new ones are asked abou
   var vine = Vine.new(), rng = random.new(seed)
   choices: [Choice; 6] = [:keep, :keep, :keep, :thin, :thin, :pinch]
   for _ in 0..26 {
-    while vine.question() is not none { vine.decide(choices[rng.below(6)]) }
+    while vine.question() is some(at) { vine.tend(at, choices[rng.below(6)]) }
     before = vine.parts
     report = vine.pass_week(rng.between(0, 120), rng.between(4, 7))
     for at, was in before {

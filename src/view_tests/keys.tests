@@ -62,12 +62,12 @@ test "each key does what README.md says, and nothing more" (seed: u32) {
   keys = "kkttp\r  rnx".char_list()
   while not model.is_over() {
     key = keys[rng.below(keys.size)]
-    match key {
-      'k' => model.decide(:keep)
-      't' => model.decide(:thin)
-      'p' => model.decide(:pinch)
-      '\r' => model.keep_the_rest()
-      ' ' => model.pass_week()
+    match (key, model.plant.question()) {
+      ('k', some(at)) => model.tend(at, :keep)
+      ('t', some(at)) => model.tend(at, :thin)
+      ('p', some(at)) => model.tend(at, :pinch)
+      ('\r', _) => model.keep_the_rest()
+      (' ', _) => model.pass_week()
       else => {}
     }
 
