@@ -62,6 +62,11 @@ pub fn sugar_made(maker: Part, parts: [Part], sun: Size) -> Sugar {
   leaf.size * sugar_per_size * millionths / 1_000_000
 }
 
+// How many leaves are in the shade of a leaf at `place`.
+pub fn leaves_below(parts: [Part], place: Place) -> Size {
+  parts.count(other => other.organ is :leaf(_) and other.place.height < place.height)
+}
+
 // How much more the other leaves would make in a week without the leaf at `at`.
 pub fn shade_cost(parts: [Part], at: Size, sun: Size) -> Int {
   others = parts[..at] + parts[at + 1..]

@@ -2,6 +2,7 @@
 // score to beat.
 import ./market { Sale }
 import ./part { Choice, Part }
+import ./prospects
 import ./season { Season }
 
 pub const flowers_per_cluster = 3
@@ -28,7 +29,7 @@ pub fn rule_of_thumb(subject: Part, week: Size) -> Choice {
   match subject.organ {
     :leaf(_) if subject.age > 0 => :pinch
     :shoot(_) if week > last_week_for_shoots => :pinch
-    :cluster(_) if subject.ripe_week(week) > season.weeks => :pinch
+    :cluster(_) if prospects.picking_week(subject.age, week) is none => :pinch
     :cluster(cluster) if cluster.tomatoes.size > flowers_per_cluster => :thin
     else => :keep
   }

@@ -16,7 +16,7 @@ test "rules of thumb bring in a good crop, and neglect doesn't" {
 
 // Thins each cluster until the outlook shows no small tomatoes.
 fn by_the_outlook(game: Season, subject: Part) -> Choice {
-  if subject.organ is not :cluster(_) or subject.ripe_week(game.week) > season.weeks {
+  if subject.organ is not :cluster(_) or prospects.picking_week(subject.age, game.week) is none {
     return rule_of_thumb(subject, game.week)
   }
 

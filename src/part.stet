@@ -191,9 +191,6 @@ pub fn Part.grow(edit self, meal: Sugar) {
   @is_undecided = @organ is :leaf(_) and @age >= old_age and (@age - old_age) % review_interval == 0
 }
 
-// The week in which this cluster will be picked, given the one that's about to pass.
-pub fn Part.ripe_week(self, week: Size) -> Int { week + ripening_weeks - 1 - @age }
-
 // A cluster's last flower can only be pinched off, and a side shoot can only be stopped short of
 // where it would stop anyway.
 pub fn Part.can_thin(self) -> Bool {

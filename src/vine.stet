@@ -10,7 +10,7 @@ const nodes_per_side_shoot = 3
 
 // A side shoot has one cluster, and a leaf at each of its other nodes.
 pub const side_shoot_nodes = 4
-pub const side_cluster_node = 3
+const side_cluster_node = 3
 
 // A part keeps its position in `parts` for the whole season, even after it's removed.
 pub type Vine { pub readonly parts: List<Part>, pub readonly ledger: Ledger }
@@ -102,6 +102,14 @@ fn buds_at(parent: Size, base: Place, node: Size, flowers: Size) -> List<Part> {
 
   beside = Place { ..place, lane: if node % 2 == 0 { :left } else { :right } }
   [leaf, Part { place: beside, organ: :shoot(Shoot { max_nodes: side_shoot_nodes }), parent }]
+}
+
+// The fewest weeks until this side shoot puts out its cluster, at a node a week. It's none if the
+// cluster is already out, or the shoot will stop short of it.
+pub fn weeks_to_flower(shoot: Shoot) -> Size? {
+  nodes_to_go = side_cluster_node - shoot.nodes()
+  stops_short = shoot.max_nodes is some(limit) and limit < side_cluster_node
+  if nodes_to_go <= 0 or stops_short { none } else { nodes_to_go }
 }
 
 // The position of the next part to decide on. Clusters come last, since how many flowers the vine

@@ -3,6 +3,7 @@ import ./light
 import ./market
 import ./neighbor
 import ./part { Cluster, Part, Shoot }
+import ./prospects
 import ./season { Season }
 import ./sugar { Ledger, Sugar }
 import ./vine
@@ -40,7 +41,7 @@ pub fn question(game: Season, at: Size) -> Question {
       pinch: "it off",
     }
     :shoot(shoot) => shoot_question(shoot, game.week)
-    :cluster(cluster) => cluster_question(cluster, game.week, subject.ripe_week(game.week))
+    :cluster(cluster) => cluster_question(cluster, subject.age, game.week)
     :removed => panic("a removed part never comes up for a decision")
   }
 }
@@ -63,7 +64,7 @@ fn leaf_facts(game: Season, at: Size) -> Text {
   leaf = parts[at]
   LeafWork { lit, made, shade_cost } = leaf_work(game, at)
   if leaf.age == 0 {
-    below = parts.count(other => other.organ is :leaf(_) and other.place.height < leaf.place.height)
+    below = light.leaves_below(parts, leaf.place)
     return "It gets {lit}% of the light, and will shade {below.with_noun("leaf", "leaves")} below. "
       + "It needs {leaf.need()} sugar a week while it unfolds. Its shade costs {shade_cost} this week."
   }
@@ -72,21 +73,10 @@ fn leaf_facts(game: Season, at: Size) -> Text {
     + "This week it makes {made} sugar and needs {leaf.need()}. Its shade costs {shade_cost}."
 }
 
-// Whether this side shoot is still growing toward a cluster that couldn't be picked this season.
-fn is_too_late(shoot: Shoot, week: Size) -> Bool {
-  nodes_to_go = vine.side_cluster_node - shoot.nodes()
-  stops_short = shoot.max_nodes is some(limit) and limit < vine.side_cluster_node
-  if nodes_to_go <= 0 or stops_short { return false }
-
-  // At best, a shoot adds a node a week.
-  flowering_week = week + nodes_to_go
-  flowering_week + part.ripening_weeks - 1 > season.weeks
-}
-
 fn shoot_question(shoot: Shoot, week: Size) -> Question {
-  span = min(vine.side_shoot_nodes, season.weeks_left(week)).with_noun("week", "weeks")
-  can_leaf = week < season.weeks  // Its first leaf would make no sugar until next week.
-  can_ripen = not is_too_late(shoot, week)
+  span = prospects.growing_weeks(week).with_noun("week", "weeks")
+  can_leaf = prospects.has_time_for_a_leaf(week)
+  can_ripen = not prospects.is_too_late(shoot, week)
   prospect = if can_ripen {
     "Its leaves reach the light beside the main stem."
   } else {
@@ -108,13 +98,13 @@ fn shoot_question(shoot: Shoot, week: Size) -> Question {
   }
 }
 
-fn cluster_question(cluster: Cluster, week: Size, ripe_week: Size) -> Question {
+fn cluster_question(cluster: Cluster, age: Size, week: Size) -> Question {
   flowers = cluster.tomatoes.size
-  facts = if ripe_week > season.weeks {
-    "It can't ripen before the season ends, but it would still draw sugar."
-  } else {
+  facts = if prospects.picking_week(age, week) is some(ripe_week) {
     "It draws hardest in week {week + part.hungriest_age}, and ripens in week {ripe_week}, "
       + "when a full-size tomato fetches {dollars(market.price(ripe_week))}."
+  } else {
+    "It can't ripen before the season ends, but it would still draw sugar."
   }
 
   Question {
@@ -126,8 +116,8 @@ fn cluster_question(cluster: Cluster, week: Size, ripe_week: Size) -> Question {
   }
 }
 
-expect cluster_question(Cluster.new(4), 20, 26).facts.contains("ripens in week 26")
-expect cluster_question(Cluster.new(4), 21, 27).facts.contains("can't ripen")
+expect cluster_question(Cluster.new(4), 0, 20).facts.contains("ripens in week 26")
+expect cluster_question(Cluster.new(4), 0, 21).facts.contains("can't ripen")
 
 // A decision as it's put on a walk, to a part that needn't be waiting for one.
 pub fn visit(game: Season, at: Size) -> Question {
@@ -151,14 +141,18 @@ pub fn visit(game: Season, at: Size) -> Question {
     :shoot(shoot) => Question {
       title: "Walking: a side shoot",
       facts: shoot_visit(game.plant.parts.filter(each => each.parent == at))
-        + if is_too_late(shoot, game.week) { "\nIt's too late to ripen a cluster." } else { "" },
+        + if prospects.is_too_late(shoot, game.week) {
+          "\nIt's too late to ripen a cluster."
+        } else {
+          ""
+        },
       keep,
       thin: "to stop at {shoot.thinned_nodes().with_noun("node", "nodes")}",
       pinch: "it off",
     }
     :cluster(cluster) => Question {
       title: "Walking: a cluster of {cluster.tomatoes.size}",
-      facts: cluster_visit(cluster, subject.ripe_week(game.week)),
+      facts: cluster_visit(cluster, prospects.picking_week(subject.age, game.week)),
       keep,
       thin: "to {cluster.tomatoes.size - 1}",
       pinch: "it all off",
@@ -185,11 +179,11 @@ fn shoot_visit(carried: [Part]) -> Text {
     + "which would go with it."
 }
 
-fn cluster_visit(cluster: Cluster, ripe_week: Size) -> Text {
-  picking = if ripe_week > season.weeks {
-    "It can't ripen this season."
+fn cluster_visit(cluster: Cluster, picking_week: Size?) -> Text {
+  picking = if picking_week is some(week) {
+    "It's picked in week {week} at {dollars(market.price(week))}."
   } else {
-    "It's picked in week {ripe_week} at {dollars(market.price(ripe_week))}."
+    "It can't ripen this season."
   }
 
   "It's at {sizes(cluster)} of full size.\n{picking}"
@@ -206,16 +200,11 @@ pub fn change_in_sold(change: Int) -> Text {
 expect [-5, 0, 14].map(change => change_in_sold(change)) == ["-5 sold", "+0 sold", "+14 sold"]
 
 pub fn next_harvest(game: Season) -> Text {
-  clusters = game.plant.parts.filter(each => each.organ is :cluster(_))
-  if clusters.max_by(each => each.age) is some(oldest) and oldest.organ is :cluster(cluster) {
-    ripe_week = oldest.ripe_week(game.week)
-    if ripe_week <= season.weeks {
-      return "The next cluster ripens in week {ripe_week}. "
-        + "So far it's at {sizes(cluster)} of full size."
-    }
-  }
+  harvest =
+    prospects.next_harvest(game.plant.parts, game.week) else return "No tomatoes are on the way."
 
-  "No tomatoes are on the way."
+  "The next cluster ripens in week {harvest.week}. "
+    + "So far it's at {sizes(harvest.cluster)} of full size."
 }
 
 pub fn calendar(game: Season) -> Text {
