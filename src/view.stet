@@ -165,7 +165,7 @@ fn current_card(edit state: App) {
   }
 }
 
-fn card(title: Str, rows: Size, border_style: Style = Style {}, children: fn()) {
+fn card_panel(title: Str, rows: Size, border_style: Style = Style {}, children: fn()) {
   ui.panel(title, height: :fixed(rows), padding: (1, 0), border_style: border_style, children)
 }
 
@@ -177,39 +177,37 @@ fn question_card(edit state: App, at: Size) {
   proved require at < state.game.plant.parts.size
   proved require state.game.plant.parts[at].organ is not :removed
 
-  question = words.question(state.game, at)
-  card(question.title, card_height, () => {
-    ui.text(question.facts)
-    offer_choices(edit state, at, question)
+  card = words.question(state.game, at)
+  card_panel(card.title, card_height, () => {
+    ui.text(card.facts)
+    offer_choices(edit state, at, card)
   })
 }
 
 fn walking_card(edit state: App, at: Size) {
-  visit = words.visit(state.game, at)
-  card(visit.title, card_height, border_style: walk_style, () => {
+  card = words.visit(state.game, at)
+  card_panel(card.title, card_height, border_style: walk_style, () => {
     ui.label(words.status(state.game.plant.parts[at]), style: walk_style)
-    ui.text(visit.facts)
-    offer_choices(edit state, at, visit)
+    ui.text(card.facts)
+    offer_choices(edit state, at, card)
   })
 
   if ui.is_pressed(:escape, help: "stop walking") { state.end_walk() }
 }
 
-fn offer_choices(edit state: App, at: Size, question: words.Question) {
+fn offer_choices(edit state: App, at: Size, card: words.Card) {
   ui.spacer()
-  offer(edit state, at, :keep, question.keep)
-  offer(edit state, at, :thin, question.thin)
-  offer(edit state, at, :pinch, question.pinch)
+  offer(edit state, at, :keep, card.keep)
+  if card.cuts.thin is some(detail) { offer(edit state, at, :thin, detail) }
+  offer(edit state, at, :pinch, card.cuts.pinch)
 }
 
 fn offer(edit state: App, at: Size, choice: Choice, detail: Str) {
-  if choice is :thin and not state.game.plant.parts[at].can_thin() { return }
-
   ui.row(() => {
     key_line("{key_for(choice)}", "{choice.name} {detail}")
     if choice is not :keep {
       ui.spacer()
-      ui.label(" {words.change_in_sold(outlook.change_in_sold(state.game, at, choice))}")
+      ui.label(" {words.figure(outlook.change_in_sold(state.game, at, choice))}")
     }
   })
 
@@ -217,7 +215,7 @@ fn offer(edit state: App, at: Size, choice: Choice, detail: Str) {
 }
 
 fn ready_card(edit state: App) {
-  card("Nothing more to decide", card_height, () => {
+  card_panel("Nothing more to decide", card_height, () => {
     ui.text(words.next_harvest(state.game))
     ui.spacer()
     key_line("space", "let the week pass")
@@ -226,7 +224,7 @@ fn ready_card(edit state: App) {
 
 fn result_card(edit state: App) {
   takings = state.game.takings
-  card("The season is over", card_height + chart.height, () => {
+  card_panel("The season is over", card_height + chart.height, () => {
     ui.label(words.verdict(takings.cents - state.next_door.cents), style: key_style)
     crop("You earned", takings)
     ui.text("●".repeat(takings.sold), style: Style { color: :red })

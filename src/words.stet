@@ -25,25 +25,27 @@ pub const how_to_play: List<Text> = [
     + "{neighbor.flowers_per_cluster} flowers to a cluster, and that the weather is fair after next week.",
 ]
 
-// A decision as it's put to the player. Each choice's text follows its verb.
-pub data Question { title: Text, facts: Text, keep: Text, thin: Text, pinch: Text }
+// What's said of the part at the arrow, in a question or on a walk. Each choice's text follows its
+// verb.
+pub data Card { title: Text, facts: Text, keep: Text, cuts: Cuts }
 
-pub fn question(game: Season, at: Size) -> Question {
-  proved require at < game.plant.parts.size and game.plant.parts[at].organ is not :removed
+// `thin` is none for a part that can't be thinned.
+pub data Cuts { thin: Text?, pinch: Text }
 
-  subject = game.plant.parts[at]
-  match subject.organ {
-    :leaf(_) => Question {
-      title: if subject.age == 0 { "A new leaf" } else { "An aging leaf" },
-      facts: leaf_facts(game, at),
-      keep: "it whole",
-      thin: "it to half its size",
+fn cuts_for(subject: Part) -> Cuts {
+  var cuts = match subject.organ {
+    :leaf(_) => Cuts { thin: "it to half its size", pinch: "it off" }
+    :shoot(_) if subject.is_main_stem() => Cuts { thin: none, pinch: "it to top the vine" }
+    :shoot(shoot) => Cuts {
+      thin: "to stop at {shoot.thinned_nodes().with_noun("node", "nodes")}",
       pinch: "it off",
     }
-    :shoot(shoot) => shoot_question(shoot, game.week)
-    :cluster(cluster) => cluster_question(cluster, subject.age, game.week)
-    :removed => panic("a removed part never comes up for a decision")
+    :cluster(cluster) => Cuts { thin: "to {cluster.tomatoes.size - 1}", pinch: "it all off" }
+    :removed => panic("a removed part has no card")
   }
+
+  if not subject.can_thin() { cuts.thin = none }
+  cuts
 }
 
 // A leaf's week: its percentage of the light, the sugar that it makes, and what its shade costs.
@@ -59,21 +61,38 @@ fn leaf_work(game: Season, at: Size) -> LeafWork {
   }
 }
 
-fn leaf_facts(game: Season, at: Size) -> Text {
-  parts = game.plant.parts
-  leaf = parts[at]
-  LeafWork { lit, made, shade_cost } = leaf_work(game, at)
-  if leaf.age == 0 {
-    below = light.leaves_below(parts, leaf.place)
-    return "It gets {lit}% of the light, and will shade {below.with_noun("leaf", "leaves")} below. "
-      + "It needs {leaf.need()} sugar a week while it unfolds. Its shade costs {shade_cost} this week."
-  }
+// ---- Questions
 
-  "It's {leaf.age} weeks old, and gets {lit}% of the light. "
-    + "This week it makes {made} sugar and needs {leaf.need()}. Its shade costs {shade_cost}."
+// The card of a part that has come up for a decision.
+pub fn question(game: Season, at: Size) -> Card {
+  proved require at < game.plant.parts.size and game.plant.parts[at].organ is not :removed
+
+  subject = game.plant.parts[at]
+  cuts = cuts_for(subject)
+  match subject.organ {
+    :leaf(_) => leaf_question(game, at, cuts)
+    :shoot(shoot) => shoot_question(shoot, game.week, cuts)
+    :cluster(cluster) => cluster_question(cluster, subject.age, game.week, cuts)
+    :removed => panic("a removed part never comes up for a decision")
+  }
 }
 
-fn shoot_question(shoot: Shoot, week: Size) -> Question {
+fn leaf_question(game: Season, at: Size, take cuts: Cuts) -> Card {
+  leaf = game.plant.parts[at]
+  LeafWork { lit, made, shade_cost } = leaf_work(game, at)
+  if leaf.age == 0 {
+    below = light.leaves_below(game.plant.parts, leaf.place).with_noun("leaf", "leaves")
+    facts = "It gets {lit}% of the light, and will shade {below} below. "
+      + "It needs {leaf.need()} sugar a week while it unfolds. Its shade costs {shade_cost} this week."
+    return Card { title: "A new leaf", facts, keep: "it whole", cuts }
+  }
+
+  facts = "It's {leaf.age} weeks old, and gets {lit}% of the light. "
+    + "This week it makes {made} sugar and needs {leaf.need()}. Its shade costs {shade_cost}."
+  Card { title: "An aging leaf", facts, keep: "it whole", cuts }
+}
+
+fn shoot_question(shoot: Shoot, week: Size, take cuts: Cuts) -> Card {
   span = prospects.growing_weeks(week).with_noun("week", "weeks")
   can_leaf = prospects.has_time_for_a_leaf(week)
   can_ripen = not prospects.is_too_late(shoot, week)
@@ -83,7 +102,7 @@ fn shoot_question(shoot: Shoot, week: Size) -> Question {
     "It's too late for it to ripen a cluster."
   }
 
-  Question {
+  Card {
     title: "A side shoot",
     facts: "It needs {part.node_cost} sugar a week for {span}. {prospect}",
     keep: if can_ripen {
@@ -93,12 +112,12 @@ fn shoot_question(shoot: Shoot, week: Size) -> Question {
     } else {
       "it anyway"
     },
-    thin: if can_leaf { "to 1 leaf in 1 week" } else { "to stop at 1 node" },
-    pinch: "it off",
+    // A waiting shoot has no nodes yet, so thinning would leave it just its first leaf.
+    cuts: if can_leaf { Cuts { ..cuts, thin: "to 1 leaf in 1 week" } } else { cuts },
   }
 }
 
-fn cluster_question(cluster: Cluster, age: Size, week: Size) -> Question {
+fn cluster_question(cluster: Cluster, age: Size, week: Size, take cuts: Cuts) -> Card {
   flowers = cluster.tomatoes.size
   facts = if prospects.picking_week(age, week) is some(ripe_week) {
     "It draws hardest in week {week + part.hungriest_age}, and ripens in week {ripe_week}, "
@@ -107,38 +126,41 @@ fn cluster_question(cluster: Cluster, age: Size, week: Size) -> Question {
     "It can't ripen before the season ends, but it would still draw sugar."
   }
 
-  Question {
+  Card {
     title: "A cluster of {flowers.with_noun("flower", "flowers")}",
     facts,
     keep: "{flowers}, for {part.cluster_cost(flowers, season.weeks_left(week))} sugar in all",
-    thin: "to {flowers - 1}",
-    pinch: "it all off",
+    cuts,
   }
 }
 
-expect cluster_question(Cluster.new(4), 0, 20).facts.contains("ripens in week 26")
-expect cluster_question(Cluster.new(4), 0, 21).facts.contains("can't ripen")
+test "week 20's flowers are the last to ripen" {
+  cuts = Cuts { thin: "to 3", pinch: "it all off" }
+  expect cluster_question(Cluster.new(4), 0, 20, cuts).facts.contains("ripens in week 26")
+  expect cluster_question(Cluster.new(4), 0, 21, cuts).facts.contains("can't ripen")
+}
 
-// A decision as it's put on a walk, to a part that needn't be waiting for one.
-pub fn visit(game: Season, at: Size) -> Question {
+// ---- Walking
+
+// The card of a part on a walk, which needn't be waiting for a decision.
+pub fn visit(game: Season, at: Size) -> Card {
   subject = game.plant.parts[at]
   keep = "it, and walk on"
+  cuts = cuts_for(subject)
   match subject.organ {
-    :leaf(_) => Question {
+    :leaf(_) => Card {
       title: "Walking: a leaf",
       facts: leaf_visit(subject.age, leaf_work(game, at)),
       keep,
-      thin: "it to half its size",
-      pinch: "it off",
+      cuts,
     }
-    :shoot(_) if subject.is_main_stem() => Question {
+    :shoot(_) if subject.is_main_stem() => Card {
       title: "Walking: the tip",
       facts: "Careful: without its tip, the main stem would never bear anything new again.",
       keep: "it, and end the walk",
-      thin: "",
-      pinch: "it to top the vine",
+      cuts,
     }
-    :shoot(shoot) => Question {
+    :shoot(shoot) => Card {
       title: "Walking: a side shoot",
       facts: shoot_visit(game.plant.parts.filter(each => each.parent == at))
         + if prospects.is_too_late(shoot, game.week) {
@@ -147,15 +169,13 @@ pub fn visit(game: Season, at: Size) -> Question {
           ""
         },
       keep,
-      thin: "to stop at {shoot.thinned_nodes().with_noun("node", "nodes")}",
-      pinch: "it off",
+      cuts,
     }
-    :cluster(cluster) => Question {
+    :cluster(cluster) => Card {
       title: "Walking: a cluster of {cluster.tomatoes.size}",
       facts: cluster_visit(cluster, prospects.picking_week(subject.age, game.week)),
       keep,
-      thin: "to {cluster.tomatoes.size - 1}",
-      pinch: "it all off",
+      cuts,
     }
     :removed => panic("a walk visits only living parts")
   }
@@ -193,11 +213,14 @@ fn sizes(cluster: Cluster) -> Text {
   cluster.tomatoes.map(size => "{100 * size / part.full_tomato}%").join(", ")
 }
 
-pub fn change_in_sold(change: Int) -> Text {
+// ---- The rest of the screen
+
+// A cut's figure, which always has a sign.
+pub fn figure(change: Int) -> Text {
   if change < 0 { "{change} sold" } else { "+{change} sold" }
 }
 
-expect [-5, 0, 14].map(change => change_in_sold(change)) == ["-5 sold", "+0 sold", "+14 sold"]
+expect [-5, 0, 14].map(change => figure(change)) == ["-5 sold", "+0 sold", "+14 sold"]
 
 pub fn next_harvest(game: Season) -> Text {
   harvest =
