@@ -43,7 +43,7 @@ fn whole_screen(edit state: App, is_cramped: Bool) {
   ui.with_size((_, rows) => greenhouse(edit state, rows))
   ui.label(words.news(state.game))
   ui.label(words.accounts(state.game.plant.ledger), style: Style { dim: true })
-  if ui.is_pressed(:char('?'), help: "help") { state.shows_help = true }
+  if ui.is_pressed(:char('?'), help: "help") { state.open_help() }
   quit_key(edit state)
   ui.key_help()
   if state.shows_help {
@@ -73,17 +73,15 @@ fn walking_keys(edit state: App) {
   if ui.is_pressed(:char('c'), help: hint(state, walking: "cluster")) { state.walk(:next_cluster) }
 }
 
+// Enter works only while a part is waiting, and Space only once none is.
 fn week_keys(edit state: App) {
-  is_waiting = state.game.plant.question() is not none
-  if is_waiting and ui.is_pressed(:enter, help: hint(state, "keep the rest")) {
-    state.game.keep_the_rest()
-    state.end_walk()
+  is_pressed = if state.is_waiting() {
+    ui.is_pressed(:enter, help: hint(state, "keep the rest"))
+  } else {
+    ui.is_pressed(:char(' '))
   }
 
-  if not is_waiting and ui.is_pressed(:char(' ')) {
-    state.game.pass_week()
-    state.end_walk()
-  }
+  if is_pressed { state.move_on() }
 }
 
 fn greenhouse(edit state: App, rows: Size) {
@@ -103,22 +101,16 @@ fn greenhouse(edit state: App, rows: Size) {
 
 fn vine_window(edit state: App, rows: Size) {
   (plant, arrow) = (state.game.plant, state.arrow())
-  if ui.has_changed("subject", "{state.game.week} {arrow else -1} {state.walked_to is none}") {
-    state.scrolled_to = none
-  }
-
   bottom = picture.bottom_row(plant, arrow, rows, state.scrolled_to)
   ui.canvas((edit frame) => picture.draw(edit frame, plant, arrow, bottom))
-  if ui.is_pressed(:up, help: hint(state, "look")) { state.scrolled_to = bottom + scroll_step }
-  if ui.is_pressed(:down, help: hint(state, "look")) { state.scrolled_to = bottom - scroll_step }
+  if ui.is_pressed(:up, help: hint(state, "look")) { state.look_at(bottom + scroll_step) }
+  if ui.is_pressed(:down, help: hint(state, "look")) { state.look_at(bottom - scroll_step) }
 }
 
 fn help_dialog(edit state: App, title: Str) {
   ui.dialog("help", title, width: :fixed(80), gap: 1, () => {
     for paragraph in words.how_to_play { ui.text(paragraph) }
-    if ui.is_pressed(:escape, help: "back") or ui.is_pressed(:char('?')) {
-      state.shows_help = false
-    }
+    if ui.is_pressed(:escape, help: "back") or ui.is_pressed(:char('?')) { state.close_help() }
 
     quit_key(edit state)
     ui.key_help()
@@ -127,7 +119,7 @@ fn help_dialog(edit state: App, title: Str) {
 
 fn quit_key(edit state: App) {
   if ui.is_pressed(:char('q'), help: "quit") {
-    if state.game.is_over() { ui.quit() } else { state.asks_to_quit = true }
+    if state.game.is_over() { ui.quit() } else { state.ask_to_quit() }
   }
 }
 
@@ -135,9 +127,7 @@ fn quit_dialog(edit state: App, title: Str) {
   ui.dialog("quit", title, width: :fixed(36), () => {
     ui.text("Quit? This season would be lost.")
     if ui.is_pressed(:char('y'), help: "quit") { ui.quit() }
-    if ui.is_pressed(:char('n'), help: "back") or ui.is_pressed(:escape) {
-      state.asks_to_quit = false
-    }
+    if ui.is_pressed(:char('n'), help: "back") or ui.is_pressed(:escape) { state.cancel_quit() }
 
     ui.key_help()
   })
@@ -236,8 +226,8 @@ fn result_card(edit state: App) {
     key_line("n", "plant a new vine")
   })
 
-  if ui.is_pressed(:char('n'), help: "new") { state = App.new(state.game.seed +% 1) }
-  if ui.is_pressed(:char('r'), help: "replay") { state = App.new(state.game.seed) }
+  if ui.is_pressed(:char('n'), help: "new") { state.plant_new_vine() }
+  if ui.is_pressed(:char('r'), help: "replay") { state.replay() }
 }
 
 fn crop(who_earned: Str, takings: Sale) {

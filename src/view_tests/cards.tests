@@ -185,8 +185,7 @@ test "any side shoot's walking card warns just when it's growing a cluster that 
     for at, subject in game.plant.parts {
       if subject.organ is not :shoot(_) or at == part.main_stem { continue }
 
-      player.state.walked_to = at
-      screen = player.screen()
+      screen = player.walk_to(at)
       will_flower = borne_at_best(game, at, game.week + 3).any(one => one.organ is :cluster(_))
       is_picked = borne_at_best(game, at).any(one => one.organ is :removed)
       expect screen.contains(too_late) == (will_flower and not is_picked)

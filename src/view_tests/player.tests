@@ -43,6 +43,13 @@ pub fn Player.screen(edit self) -> Text {
   @session.render((edit provider) => with ui.View = edit provider { view.show(edit @state) }).text()
 }
 
+// Walks to the part at `at`, and returns the screen there. To save time, it draws none on the way.
+pub fn Player.walk_to(edit self, at: Size) -> Text {
+  @state.end_walk()
+  while @state.walked_to != at { @state.walk(:next) }
+  @screen()
+}
+
 // Plays a season by random answers, and calls `check` on each screen, with the game behind it.
 pub fn play_at_random(seed: u32, check: fn(Season, Str)) {
   var player = Player(seed), rng = random.new(seed)
