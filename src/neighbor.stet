@@ -8,21 +8,27 @@ import ./season { Season }
 pub const flowers_per_cluster = 3
 const last_week_for_shoots = 15
 
-pub fn takings(seed: u32) -> Sale {
-  play(seed, (game, subject) => rule_of_thumb(subject, game.week))
-}
+pub fn takings(seed: u32) -> Sale { play(seed, prune) }
 
 // What the vine earns if nobody prunes it.
-pub fn untended_takings(seed: u32) -> Sale { play(seed, (_, _) => :keep) }
+pub fn untended_takings(seed: u32) -> Sale { play(seed, (edit game) => game.keep_the_rest()) }
 
-fn play(seed: u32, choose: fn(Season, Part) -> Choice) -> Sale {
+// `answer_all` has to leave no part waiting, or the week would never pass.
+fn play(seed: u32, answer_all: fn(edit Season)) -> Sale {
   var game = Season.new(seed)
   while not game.is_over() {
-    while game.plant.question() is some(at) { game.tend(at, choose(game, game.plant.parts[at])) }
+    answer_all(edit game)
     game.pass_week()
   }
 
   game.takings
+}
+
+// Answers all of this week's questions as the neighbor would.
+pub fn prune(edit game: Season) {
+  while game.plant.question() is some(at) {
+    game.tend(at, rule_of_thumb(game.plant.parts[at], game.week))
+  }
 }
 
 pub fn rule_of_thumb(subject: Part, week: Size) -> Choice {

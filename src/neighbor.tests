@@ -24,8 +24,14 @@ fn by_the_outlook(game: Season, subject: Part) -> Choice {
   if is_overloaded and subject.can_thin() { :thin } else { :keep }
 }
 
+fn prune_by_the_outlook(edit game: Season) {
+  while game.plant.question() is some(at) {
+    game.tend(at, by_the_outlook(game, game.plant.parts[at]))
+  }
+}
+
 test "a player who goes by the outlook earns more than the neighbor, over ten seasons" {
   seeds = List.filled_by(10, seed => u32(seed))
-  expect seeds.sum(seed => play(seed, by_the_outlook).cents)
+  expect seeds.sum(seed => play(seed, prune_by_the_outlook).cents)
     > seeds.sum(seed => takings(seed).cents)
 }

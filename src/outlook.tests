@@ -1,20 +1,10 @@
-import ./helpers { asked }
+import ./helpers { asked, wild_season }
 import ./walk
 
-fn wild_until(seed: u32, week: Size) -> Season {
-  var game = Season.new(seed)
-  while game.week < week {
-    game.keep_the_rest()
-    game.pass_week()
-  }
-
-  game
-}
-
 test "it covers seven weeks, and stops with the season" {
-  expect forecasts(wild_until(1, 1)).map(ahead => ahead.week) == [1, 2, 3, 4, 5, 6, 7]
-  expect forecasts(wild_until(1, 25)).map(ahead => ahead.week) == [25, 26]
-  expect forecasts(wild_until(1, 27)).is_empty()
+  expect forecasts(wild_season(1, 1)).map(ahead => ahead.week) == [1, 2, 3, 4, 5, 6, 7]
+  expect forecasts(wild_season(1, 25)).map(ahead => ahead.week) == [25, 26]
+  expect forecasts(wild_season(1, 27)).is_empty()
 }
 
 // Plays on as the outlook assumes, and compares this many of its weeks with what happens.
@@ -27,14 +17,12 @@ fn check_forecasts(take game: Season, count: Size) {
     news = game.last_week else panic("a week has passed")
     expect ahead.supply == stored + news.report.made.sum()
     expect ahead.needs == news.report.needs and ahead.sale == news.sale
-    while game.plant.question() is some(at) {
-      game.tend(at, neighbor.rule_of_thumb(game.plant.parts[at], game.week))
-    }
+    neighbor.prune(edit game)
   }
 }
 
 test "the first two weeks come true for a player who does as it assumes" {
-  check_forecasts(wild_until(each(1, 2, 3), each(1..=25)), 2)
+  check_forecasts(wild_season(each(1, 2, 3), each(1..=25)), 2)
 }
 
 fn seed_with_fair_weeks(first: Size, last: Size) -> u32 {
@@ -47,7 +35,7 @@ fn seed_with_fair_weeks(first: Size, last: Size) -> u32 {
 test "the later weeks come true too, if they're fair" {
   week = each(1..=24)
   last = min(week + 6, 26)
-  check_forecasts(wild_until(seed_with_fair_weeks(week + 2, last), week), last - week + 1)
+  check_forecasts(wild_season(seed_with_fair_weeks(week + 2, last), week), last - week + 1)
 }
 
 test "it shows today's flowers drawing hardest four weeks from now" {
@@ -83,12 +71,12 @@ fn sold_by_the_end(game: Season) -> Int {
 }
 
 test "what's left to sell runs from this week through week 26" {
-  game = wild_until(each(1, 2, 3), each(1..=27))
+  game = wild_season(each(1, 2, 3), each(1..=27))
   expect left_to_sell(game) == sold_by_the_end(game)
 }
 
 test "a cut's figure is how many more would sell by the end with it than without" {
-  game = wild_until(each(1, 3), each(1, 4, 8, 19, 20, 26))
+  game = wild_season(each(1, 3), each(1, 4, 8, 19, 20, 26))
   without = sold_by_the_end(game)
   for at in walk.route(game.plant.parts) {
     for cut in [Choice.thin, :pinch] {
@@ -100,26 +88,24 @@ test "a cut's figure is how many more would sell by the end with it than without
 }
 
 test "topping a young vine shows as a loss" {
-  expect change_in_sold(wild_until(each(1, 2, 3), each(1..=8)), part.main_stem, :pinch) < 0
+  expect change_in_sold(wild_season(each(1, 2, 3), each(1..=8)), part.main_stem, :pinch) < 0
 }
 
 test "what's left to sell comes true, if the later weeks are fair" {
   week = each(17..=26)
-  var game = wild_until(seed_with_fair_weeks(min(week + 2, 26), 26), week)
+  var game = wild_season(seed_with_fair_weeks(min(week + 2, 26), 26), week)
   promised = game.takings.sold + left_to_sell(game)
   game.keep_the_rest()
   while not game.is_over() {
     game.pass_week()
-    while game.plant.question() is some(at) {
-      game.tend(at, neighbor.rule_of_thumb(game.plant.parts[at], game.week))
-    }
+    neighbor.prune(edit game)
   }
 
   expect game.takings.sold == promised
 }
 
 test "a cut with a plus can earn less, on the figure's own assumptions" {
-  game = wild_until(9, 12)
+  game = wild_season(9, 12)
   var topped = copy game
   topped.tend(part.main_stem, :pinch)
   cents = [game, topped].map(

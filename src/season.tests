@@ -1,13 +1,6 @@
-import ./helpers { asked }
+import ./helpers { a_week_on, asked, wild_season }
 import ./neighbor
 import ./sugar { Sugar }
-
-fn Season.grow_wild(edit self, count: Size) {
-  for _ in 0..count {
-    @keep_the_rest()
-    @pass_week()
-  }
-}
 
 test "the sun follows the calendar and the sky" {
   expect [1, 14, 26].map(week => sun(week, :fair)) == [60, 100, 66]
@@ -31,14 +24,11 @@ test "a week waits for its decisions" {
 }
 
 test "the season ends after 26 weeks, with nothing left to decide" {
-  var game = Season.new(1)
-  game.grow_wild(25)
+  var game = wild_season(1, 26)
   expect not game.is_over()
-  game.grow_wild(1)
+  game = a_week_on(game)
   expect game.is_over() and game.plant.question() is none
-  finished = game
-  game.grow_wild(1)
-  expect game == finished
+  expect a_week_on(game) == game
 }
 
 test "every sky and every size of cluster turns up" {

@@ -1,35 +1,13 @@
 import random
-import ./helpers { asked }
+import ./helpers { asked, grow_wild, short_name, wild_vine }
 
 fn Vine.answer_all(edit self, choice: Choice) {
   while @question() is some(at) { @tend(at, choice) }
 }
 
-fn Vine.grow_wild(edit self, weeks: Size, flowers: Size) -> List<Report> {
-  var reports = List<Report>()
-  for _ in 0..weeks {
-    @keep_the_rest()
-    reports.push(@pass_week(100, flowers))
-  }
-
-  reports
-}
-
 // The parts in a lane, from the oldest, as their initials and heights.
 fn Vine.sketch(self, lane: part.Lane) -> Text {
-  @parts
-    .filter(one => one.place.lane == lane)
-    .map(one => {
-      initial = match one.organ {
-        :leaf(_) => "L"
-        :shoot(_) => "S"
-        :cluster(_) => "C"
-        :removed => "x"
-      }
-
-      "{initial}{one.place.height}"
-    })
-    .join(" ")
+  @parts.filter(one => one.place.lane == lane).map(short_name).join(" ")
 }
 
 test "a seedling asks about its new leaf, and then its side shoot" {
@@ -41,16 +19,14 @@ test "a seedling asks about its new leaf, and then its side shoot" {
 }
 
 test "a well-fed vine adds a node a week to each shoot" {
-  var vine = Vine.new()
-  _ = vine.grow_wild(5, 2)
+  vine = wild_vine(5)
   expect vine.sketch(:middle) == "S0 L1 L2 L3 L4 C4 L5 C5 L6 L7 C7 L8 C8"
   expect vine.sketch(:right) == "S3 L4 L5 C6 L7"
   expect vine.sketch(:left) == "S6 L7 L8"
 }
 
 test "side shoots take the lanes by turns, so they never overlap" {
-  var vine = Vine.new()
-  _ = vine.grow_wild(26, 1)
+  vine = wild_vine(26, flowers: 1)
   shoots = part.Lane.all.map(
     lane => vine.sketch(lane).words().filter(word => word.starts_with("S")).join(" ")
   )
@@ -59,7 +35,7 @@ test "side shoots take the lanes by turns, so they never overlap" {
 
 test "a cluster is picked seven weeks after it appears" {
   var vine = Vine.new()
-  picked = vine.grow_wild(8, 2).map(report => report.picked)
+  picked = grow_wild(edit vine, 8).map(report => report.picked)
   expect picked == [[], [], [], [], [], [], [], [100, 100]]
   expect vine.sketch(:middle).contains("L4 x4")
 }
@@ -107,8 +83,7 @@ test "whatever is chosen, parts grow by their shares and new ones are asked abou
 }
 
 test "a side shoot that's pinched takes everything on it, even a part that's waiting" {
-  var vine = Vine.new()
-  _ = vine.grow_wild(3, 2)
+  var vine = wild_vine(3)
   expect vine.sketch(:right) == "S3 L4 L5 C6"
   others = vine.parts.filter(one => one.place.lane is not :right)
   vine.tend(vine.parts.find_where(one => one.place.lane is :right) else panic("it's there"), :pinch)
@@ -121,7 +96,7 @@ test "a side shoot that's pinched takes everything on it, even a part that's wai
 test "whatever is cut, each living part beside the main stem is on a living shoot" (seed: u32) {
   var vine = Vine.new(), rng = random.new(seed)
   for _ in 0..26 {
-    _ = vine.grow_wild(1, 4)
+    _ = grow_wild(edit vine, 1, flowers: 4)
     vine.tend(rng.below(vine.parts.size), Choice.all[rng.below(3)])
     for one in vine.parts {
       if one.place.lane is :middle or one.organ is :shoot(_) | :removed { continue }
@@ -136,10 +111,9 @@ test "whatever is cut, each living part beside the main stem is on a living shoo
 }
 
 test "a topped vine adds nothing to its main stem, and the rest lives on" {
-  var vine = Vine.new()
-  _ = vine.grow_wild(1, 2)
+  var vine = wild_vine(1)
   vine.tend(main_stem, :pinch)
-  expect vine.grow_wild(5, 2).all(report => report.needs[main_stem] == 0)
+  expect grow_wild(edit vine, 5).all(report => report.needs[main_stem] == 0)
   expect vine.sketch(:middle) == "S0 L1 L2 L3 L4 C4"
   expect vine.sketch(:right) == "S3 L4 L5 C6 L7"
 }

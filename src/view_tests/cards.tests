@@ -6,11 +6,10 @@ import /src/part
 import /src/season
 import /src/walk
 import /src/words
+import /src/helpers { a_week_on }
 import ./player { Player, left, play_at_random, right, wild }
 import ./reading { box_text, promise }
-import ./truth {
-  a_week_on, borne_at_best, gain_without, last_report, meals_at_best, true_facts, week_picked,
-}
+import ./truth { borne_at_best, gain_without, last_report, meals_at_best, true_facts, week_picked }
 
 // ---- Any part
 

@@ -3,9 +3,10 @@ import /src/market { Sale }
 import /src/neighbor
 import /src/season
 import /src/words
+import /src/helpers { a_week_on }
 import ./player { Player, key_to, play_at_random, wild }
 import ./reading { box_text }
-import ./truth { a_week_on, last_report }
+import ./truth { last_report }
 
 // ---- The heading, the news and the accounts
 

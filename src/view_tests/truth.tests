@@ -6,13 +6,10 @@ import /src/part { Part }
 import /src/season { Season }
 import /src/vine { Report }
 import /src/words
+import /src/helpers { a_week_on, grow_wild }
 
-// The game a week later, if everything is kept.
-pub fn a_week_on(take game: Season) -> Season {
-  game.keep_the_rest()
-  game.pass_week()
-  game
-}
+// Under this sun, sugar never runs short.
+const ample_sun = 100_000
 
 pub fn last_report(game: Season) -> Report {
   game.last_week?.report else panic("a week has passed")
@@ -40,11 +37,7 @@ pub fn gain_without(game: Season, at: Size) -> Int {
 // never runs short.
 pub fn borne_at_best(game: Season, at: Size, last_week: Size = season.weeks) -> List<Part> {
   var plant = copy game.plant
-  for _ in game.week..=last_week {
-    plant.keep_the_rest()
-    _ = plant.pass_week(sun: 100_000, flowers: 4)
-  }
-
+  _ = grow_wild(edit plant, weeks: last_week - game.week + 1, flowers: 4, sun: ample_sun)
   base = plant.parts[at].place
   plant.parts[game.plant.parts.size..].filter(
     one => one.place.lane == base.lane and 1 <= one.place.height - base.height <= 4
@@ -53,13 +46,9 @@ pub fn borne_at_best(game: Season, at: Size, last_week: Size = season.weeks) -> 
 
 // What the part at `at` draws in each week that's left, if all is kept and sugar never runs short.
 pub fn meals_at_best(game: Season, at: Size) -> List<Int> {
-  var plant = copy game.plant, meals = List<Int>()
-  for _ in game.week..=season.weeks {
-    plant.keep_the_rest()
-    meals.push(plant.pass_week(sun: 100_000, flowers: 4).meal.shares[at])
-  }
-
-  meals
+  var plant = copy game.plant
+  reports = grow_wild(edit plant, weeks: season.weeks - game.week + 1, flowers: 4, sun: ample_sun)
+  reports.map(report => Int(report.meal.shares[at]))
 }
 
 // What a walking card should say of the part at `at`, going by what happens to the vine.
