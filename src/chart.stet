@@ -3,13 +3,12 @@ import extra/term_ui as ui
 import extra/tui { Run, Style }
 import ./market { Sale }
 import ./outlook { Forecast }
-import ./part
 import ./season
 
 const bar_width = 19
 
 // The weeks, the heading, the legend and the border.
-pub const height = part.ripening_weeks + 4
+pub const height = outlook.weeks_shown + 4
 
 table Band | glyph: Str | style: Style {
   this     | "▓"        | Style { color: :cyan }

@@ -11,12 +11,15 @@ import ./vine { Vine }
 // The weather is known for this week and the next.
 const known_weeks = 2
 
+// The outlook has a row for each week until today's flowers ripen.
+pub const weeks_shown = part.ripening_weeks
+
 // `supply` includes the store. `needs` has each part's need, by its position.
 pub data Forecast { week: Size, supply: Sugar, needs: List<Sugar>, sale: Sale }
 
-// Runs until today's flowers ripen, or the season ends.
+// The outlook's rows. There are fewer than `weeks_shown` if the season ends first.
 pub fn forecasts(game: Season) -> List<Forecast> {
-  grow_on(game.plant, game.week, expected_skies(game).first_items(part.ripening_weeks))
+  grow_on(game.plant, game.week, expected_skies(game).first_items(weeks_shown))
 }
 
 // How many tomatoes should sell from this week through the season's last.

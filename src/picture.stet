@@ -132,21 +132,20 @@ fn draw_main_stem(edit drawing: Sketch, stem: Shoot, style: Style) {
   if stem.is_stopped() { drawing.write(0, tip_row(stem), "╳", cut_style) }
 }
 
+// A side shoot with no nodes yet is a bud, which is a short stalk that forks at its end. These are
+// its dots, out from the main stem and up from its joint.
+//
+//   3       ##
+//   2      ##
+//   1    ##  ##
+//   0  ##
+//      12345678
+const bud_dots = [(1, 0), (2, 0), (3, 1), (4, 1), (5, 2), (6, 2), (6, 3), (7, 3), (7, 1), (8, 1)]
+
 // A side shoot curves out to its lane by its first node, and then climbs.
 fn draw_side_shoot(edit drawing: Sketch, joint: Joint, shoot: Shoot, style: Style) {
   if shoot.nodes() == 0 {
-    for (out, up) in [
-      (1, 0),
-      (2, 0),
-      (3, 1),
-      (4, 1),
-      (5, 2),
-      (6, 2),
-      (6, 3),
-      (7, 3),
-      (7, 1),
-      (8, 1),
-    ] {
+    for (out, up) in bud_dots {
       drawing.dot(joint.x(out - lane_offset), joint.up + up, style)
     }
 

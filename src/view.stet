@@ -17,6 +17,9 @@ const card_width = 39
 const card_height = 9
 const scroll_step = 4
 
+// A dialog has a border and a space on each side.
+const dialog_frame_columns = 4
+
 const key_style = Style { color: :cyan, bold: true }
 const walk_style = Style { color: :yellow }
 
@@ -107,8 +110,9 @@ fn vine_window(edit state: App, rows: Size) {
   if ui.is_pressed(:down, help: hint(state, "look")) { state.look_at(bottom - scroll_step) }
 }
 
+// The help is as wide as the game wants, which keeps it short enough to leave the heading in view.
 fn help_dialog(edit state: App, title: Str) {
-  ui.dialog("help", title, width: :fixed(80), gap: 1, () => {
+  ui.dialog("help", title, width: :fixed(wanted_columns), gap: 1, () => {
     for paragraph in words.how_to_play { ui.text(paragraph) }
     if ui.is_pressed(:escape, help: "back") or ui.is_pressed(:char('?')) { state.close_help() }
 
@@ -124,8 +128,9 @@ fn quit_key(edit state: App) {
 }
 
 fn quit_dialog(edit state: App, title: Str) {
-  ui.dialog("quit", title, width: :fixed(36), () => {
-    ui.text("Quit? This season would be lost.")
+  question = "Quit? This season would be lost."
+  ui.dialog("quit", title, width: :fixed(question.size + dialog_frame_columns), () => {
+    ui.text(question)
     if ui.is_pressed(:char('y'), help: "quit") { ui.quit() }
     if ui.is_pressed(:char('n'), help: "back") or ui.is_pressed(:escape) { state.cancel_quit() }
 
