@@ -3,6 +3,19 @@ import random
 import /src/season { Season }
 import ./player { Player, escape, wild }
 
+test "README.md's first week goes as it says" {
+  var player = Player(seed: 3)
+  expect player.screen().contains("A new leaf")
+  expect player.press("k").contains("A side shoot")
+  expect player.press("p").contains("Nothing more to decide")
+
+  screen = player.press(" ")
+  lines = screen.lines()
+  expect lines[0].contains("Week 2 of 26: cloudy, then fair") and screen.contains("A new leaf")
+  expect lines[21] == "Week 1: enough sugar for all."
+  expect lines[22] == "Sugar: 130 made = 79 used + 51 stored (room for 200)"
+}
+
 test "each kind of part comes up in turn" {
   expect Player(seed: 1).screen().contains("A new leaf")
   expect Player(seed: 1).press("k").contains("A side shoot")
